@@ -1,0 +1,34 @@
+# Notes
+
+## Open questions about the spec
+- **May a total be negative?** "A whole amount" is read as 0 or more, since a floor or a cap on a
+  negative share could mean either its size or its value. A negative total is refused. For a refund,
+  split the size of it and negate the shares.
+- **What does a limit mean if it isn't a multiple of the step?** Shares are always whole steps, so a
+  floor is raised and a cap is lowered to the next multiple, and exact values are worked out from
+  those. From the limits as given, "within one step" couldn't always hold: with 200 in steps of 10,
+  ten floors of 1 take 100 from an eleventh recipient whose exact value would be 190.
+- **Is there one step size, or one for each recipient?** One for each split, since the spec speaks of
+  "leftover steps" that can go to anyone, and of one "piece smaller than a step".
+
+## Rules that must always hold
+1. No unit is lost or made up: the shares and the leftover add up to the total, and the leftover is
+   smaller than a step.
+2. Nobody gets less than their floor, more than their cap, or a part of a step.
+3. Everyone is paid at the same rate for their weight, unless that rate would break their limit.
+4. Every share is less than one step from its exact value.
+5. Leftover steps go to the largest remainders, and a tie goes to the earlier key.
+6. Reordering the recipients changes nobody's share.
+7. A split is refused only if its input is invalid or its limits can't be met, and the refusal says
+   why.
+
+## Other rules
+- The piece that's smaller than a step is part of the exact values. So 103 by equal weights in steps
+  of 5 has exact values of 51 1/2, shares of 50 and a leftover of 3. Only where the caps have no room
+  for all of that piece do the exact values add up to less than the total.
+- A recipient whose exact value lands on its limit isn't pinned. Only one that would break it is.
+- If there are no recipients, or none has any weight, a split succeeds only when less than a step is
+  left after the floors.
+- If a request has several faults, the one reported is the first of: the total, the step, a repeated
+  key, a recipient's own numbers, the floors together, the caps together. Among recipients it's the
+  one with the earliest key, so the order of the list doesn't change a refusal either.
