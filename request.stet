@@ -1,0 +1,66 @@
+// What a caller asks for, and the reasons that it can be refused.
+
+// Someone or something that gets a share. Keys have to differ, since they settle ties. A recipient
+// whose weight is 0 gets only its floor.
+pub data Recipient { key: Text, weight: Int, floor: Int = 0, cap: Int? = none }
+
+pub type Problem =
+  | negative_total(Int)
+  | step_below_one(Int)
+  | repeated_key(Text)
+  | negative_weight(Recipient)
+  | negative_floor(Recipient)
+  | floor_above_cap(Recipient)
+  | no_step_within_limits(recipient: Recipient, step: Int)
+
+pub Problem is Shown {
+  fn text(self) -> Text {
+    match self {
+      :negative_total(total) => "the total is {total}, and can't be negative"
+      :step_below_one(step) => "the step is {step}, and has to be at least 1"
+      :repeated_key(key) => "more than one recipient has the key \"{key}\""
+      :negative_weight(who) => "the weight of \"{who.key}\" is {who.weight}, and can't be negative"
+      :negative_floor(who) => "the floor of \"{who.key}\" is {who.floor}, and can't be negative"
+      :floor_above_cap(who) => "\"{who.key}\" has {who.limits_text()}, so no share fits"
+      :no_step_within_limits(who, step) =>
+        "\"{who.key}\" has {who.limits_text()}, with no multiple of {step} between them"
+    }
+  }
+}
+
+fn Recipient.limits_text(self) -> Text {
+  if @cap is some(cap) { "a floor of {@floor} and a cap of {cap}" } else { "a floor of {@floor}" }
+}
+
+// Refuses a request that makes no sense, or has a recipient that no share could satisfy. Of several
+// faulty recipients it names the earliest key, so that their order doesn't matter.
+pub fn check(total: Int, recipients: [Recipient], step: Int) fails Problem {
+  if total < 0 { fail :negative_total(total) }
+  if step < 1 { fail :step_below_one(step) }
+  if earliest_repeated_key(recipients) is some(key) { fail :repeated_key(key) }
+
+  faulty = recipients.filter(who => who.fault(step) is not none)
+  if faulty.min_by(who => who.key[..]) is some(who) and who.fault(step) is some(fault) {
+    fail fault
+  }
+}
+
+fn earliest_repeated_key(recipients: [Recipient]) -> Text? {
+  var seen = Set<Text>(), repeated = List<Text>()
+  for who in recipients {
+    if not seen.add(who.key) { repeated.push(who.key) }
+  }
+
+  repeated.min()
+}
+
+fn Recipient.fault(self, step: Int) -> Problem? {
+  require step >= 1
+
+  if @weight < 0 { return :negative_weight(self) }
+  if @floor < 0 { return :negative_floor(self) }
+  cap = try @cap
+  if @floor > cap { return :floor_above_cap(self) }
+  if @floor > cap - cap % step { return :no_step_within_limits(self, step) }
+  none
+}
