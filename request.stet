@@ -12,6 +12,9 @@ pub type Problem =
   | negative_floor(Recipient)
   | floor_above_cap(Recipient)
   | no_step_within_limits(recipient: Recipient, step: Int)
+  | floors_too_high(needed: i128, total: Int, step: Int)
+  | caps_too_low(room: Int, total: Int, step: Int)
+  | no_weight(unplaced: Int)
 
 pub Problem is Shown {
   fn text(self) -> Text {
@@ -24,8 +27,17 @@ pub Problem is Shown {
       :floor_above_cap(who) => "\"{who.key}\" has {who.limits_text()}, so no share fits"
       :no_step_within_limits(who, step) =>
         "\"{who.key}\" has {who.limits_text()}, with no multiple of {step} between them"
+      :floors_too_high(needed, total, step) =>
+        "the floors need {needed}{in_steps(step)}, but the total is only {total}"
+      :caps_too_low(room, total, step) => "the recipients can take only {room} of {total}{in_steps(step)}, as each has a cap or no weight"
+      :no_weight(unplaced) => "no recipient has any weight, so nobody can take the last {unplaced}"
     }
   }
+}
+
+// Words to put after an amount, if the step is worth a mention.
+pub fn in_steps(step: Int) -> Text {
+  if step == 1 { "" } else { " in steps of {step}" }
 }
 
 fn Recipient.limits_text(self) -> Text {
@@ -63,4 +75,35 @@ fn Recipient.fault(self, step: Int) -> Problem? {
   if @floor > cap { return :floor_above_cap(self) }
   if @floor > cap - cap % step { return :no_step_within_limits(self, step) }
   none
+}
+
+// Returns how much of the total the exact values add up to, or fails if the limits can't be met.
+// That's all of it, unless the caps have no room for its last piece, which is smaller than a step.
+pub fn amount_to_divide(total: Int, recipients: [Recipient], step: Int) -> Int fails Problem {
+  require total >= 0, step >= 1
+
+  needed = recipients.sum(who => who.least(step))
+  if needed > total { fail :floors_too_high(needed, total, step) }
+
+  amount = Int(min(recipients.sum(who => who.most(step)), i128(total)))
+  if total - amount < step { return amount }
+  if recipients.all(who => who.weight == 0) { fail :no_weight(total - amount) }
+  fail :caps_too_low(amount, total, step)
+}
+
+// The floor, raised to a multiple of the step, which may be too large for an Int.
+pub fn Recipient.least(self, step: Int) -> i128 {
+  require step >= 1
+
+  (i128(@floor) + step - 1) / step * step
+}
+
+// The most that the recipient can be given: the cap, lowered to a multiple of the step. With no
+// cap it's the largest Int, which no share can pass.
+pub fn Recipient.most(self, step: Int) -> i128 {
+  require step >= 1
+
+  if @weight == 0 { return @least(step) }
+  cap = @cap else return Int.max_value()
+  cap - cap % step
 }

@@ -42,3 +42,45 @@ test "of several faults, the earliest key's is reported" {
   expect check(9, faulty, 1) fails :negative_floor(_)
   expect check(9, faulty.reversed(), 1) fails :negative_floor(_)
 }
+
+fn divisible(total: Int, recipients: [Recipient], step: Int) -> Text {
+  amount = amount_to_divide(total, recipients, step) catch problem { return "{problem}" }
+  "{amount}"
+}
+
+test "the floors have to fit in the total, once they're raised to whole steps" {
+  floored = [Recipient { ..ann, floor: 6 }, Recipient { ..bo, floor: 6 }]
+  expect divisible(12, floored, 1) == "12"
+  expect divisible(11, floored, 1) == "the floors need 12, but the total is only 11"
+  expect divisible(19, floored, 5) == "the floors need 20 in steps of 5, but the total is only 19"
+}
+
+test "the caps have to hold every whole step of the total" {
+  capped = [Recipient { ..ann, cap: 14 }, Recipient { ..bo, cap: 14 }]
+  expect divisible(18, capped, 5) == "18"
+  expect divisible(24, capped, 5) == "20"
+  expect divisible(25, capped, 5)
+    == "the recipients can take only 20 of 25 in steps of 5, as each has a cap or no weight"
+}
+
+test "a recipient with no weight has room for only its floor" {
+  idle = Recipient { ..ann, weight: 0, floor: 2 }
+  expect divisible(2, [idle], 1) == "2"
+  expect divisible(9, [idle], 1) == "no recipient has any weight, so nobody can take the last 7"
+  expect amount_to_divide(9, [idle, Recipient { ..bo, cap: 6 }], 1) fails :caps_too_low(8, 9, 1)
+}
+
+test "with no recipients, there can't be a whole step to place" {
+  expect divisible(4, [], 5) == "0"
+  expect amount_to_divide(5, [], 5) fails :no_weight(5)
+}
+
+test "floors that add up to more than any Int are reported exactly" {
+  largest = Int.max_value()
+  floored = [Recipient { ..ann, floor: largest }, Recipient { ..bo, floor: largest }]
+  expect amount_to_divide(largest, floored, 2) fails :floors_too_high(
+    18_446_744_073_709_551_616,
+    _,
+    2,
+  )
+}
