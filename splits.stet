@@ -9,6 +9,8 @@
 
 pub module
 
+part explain
+
 import ./fraction
 import ./pinning { Entry }
 import ./request
@@ -28,7 +30,15 @@ pub data Share { recipient: Recipient, amount: Int, exact: Fraction, basis: Basi
 // The shares are in the order that the recipients were given. The leftover is the piece of the
 // total that's smaller than a step, which nobody gets. Each round divides what those who were
 // pinned in earlier rounds left, and the last one sets the exact values of all the others.
-pub data Split { total: Int, step: Int, shares: List<Share>, leftover: Int, rounds: List<Division> }
+pub type Split {
+  pub readonly total: Int,
+  pub readonly step: Int,
+  pub readonly shares: List<Share>,
+  pub readonly leftover: Int,
+  pub readonly rounds: List<Division>,
+} where step >= 1
+
+pub Split is Equal
 
 // Splits the total in proportion to the weights, as far as the floors and caps allow. Every share
 // is a multiple of the step, so a limit that isn't one counts as the nearest multiple inside it.

@@ -123,9 +123,8 @@ test "random splits agree with the model" (seed: u64) {
 
 // All that a caller can see of a split or its refusal, with the shares in the order of their keys.
 fn outcome_by_key(total: Int, recipients: [Recipient], step: Int) -> Text {
-  var split = splits.split(total, recipients, step) catch problem { return "{problem}" }
-  split.shares.sort_by(share => share.recipient.key[..])
-  "{split}"
+  split = splits.split(total, recipients, step) catch problem { return "{problem}" }
+  "{split.shares.sorted_by(share => share.recipient.key[..])} {split.leftover} {split.rounds}"
 }
 
 test "reordering the recipients changes no share, derivation or refusal" (seed: u64) {

@@ -1,0 +1,72 @@
+// Puts a split's derivations into words.
+
+part of splits
+
+// The whole story, with a line for each round and each share. Rounds are numbered from 1 here.
+pub fn Split.explain(self) -> Text {
+  var lines: List<Text> = ["Splitting {@total}{request.in_steps(@step)}."]
+  if @rounds.first() is some(first) {
+    weightless = @shares.sum(share => if share.basis is :no_weight { share.amount } else { 0 })
+    if weightless > 0 {
+      lines.push("The floors of those with no weight take {weightless}.")
+    }
+
+    if first.amount + weightless < @total {
+      lines.push("The caps have no room for the last {@leftover}.")
+    }
+  }
+
+  for at, round in @rounds {
+    lines.push("Round {at + 1} divides {round.amount} by a total weight of {round.weight}.")
+  }
+
+  lines.append(@derivations())
+  if @leftover > 0 {
+    lines.push("That leaves {@leftover}, which is less than a step.")
+  }
+
+  lines.join("\n")
+}
+
+// One sentence for each share, in the same order, on how it was reached.
+pub fn Split.derivations(self) -> List<Text> {
+  @shares.map(share => "{share.recipient.key} gets {share.amount}: {@reason_for(share)}.")
+}
+
+fn Split.reason_for(self, share: Share) -> Text {
+  who = share.recipient
+  match share.basis {
+    :by_weight => "{@offer_text(@rounds.size - 1, who, share.exact)}{@rounding_text(share)}"
+    :at_floor(pin) =>
+      "{@offer_text(pin.round, who, pin.offered)}, so it's pinned at {floor_text(share)}"
+    :at_cap(pin) =>
+      "{@offer_text(pin.round, who, pin.offered)}, so it's pinned at {cap_text(share)}"
+    :no_weight if who.floor == 0 => "it has no weight"
+    :no_weight => "it has no weight, so it stays at {floor_text(share)}"
+  }
+}
+
+fn Split.offer_text(self, round: Int, who: Recipient, offered: Fraction) -> Text {
+  division = @rounds.get(round) else panic("a share names a round that took place")
+  "round {round + 1} offers {division.amount} × {who.weight}/{division.weight} = {offered}"
+}
+
+fn Split.rounding_text(self, share: Share) -> Text {
+  remainder = Fraction { ..share.exact, whole: share.exact.whole % @step }
+  if share.has_extra_step() {
+    return ", and its remainder of {remainder} wins a leftover step"
+  }
+
+  if remainder.whole == 0 and remainder.numerator == 0 { return "" }
+  ", and its remainder of {remainder} wins no leftover step"
+}
+
+fn floor_text(share: Share) -> Text {
+  floor = share.recipient.floor
+  "its floor of {floor}{if floor == share.amount { "" } else { ", raised to a whole step" }}"
+}
+
+fn cap_text(share: Share) -> Text {
+  cap = share.recipient.cap else panic("only a recipient with a cap is pinned at one")
+  "its cap of {cap}{if cap == share.amount { "" } else { ", lowered to a whole step" }}"
+}
