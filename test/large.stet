@@ -1,0 +1,70 @@
+// Splits among very many recipients, with numbers of every size, and checks the answers with big
+// integers, which can't overflow.
+
+import big { Integer }
+import random
+import splits { Recipient, Split }
+
+const count = 200_000
+
+fn main() {
+  var rng = random.new(2)
+  run(
+    "equal weights",
+    1_000_003,
+    List.filled_by(count, at => Recipient { key: "{at}", weight: 1 }),
+    1,
+  )
+  run("mixed limits", count * 1000 + 3, List.filled_by(count, at => with_limits(edit rng, at)), 7)
+  run(
+    "weights of every size",
+    Int.max_value(),
+    List.filled_by(count, at => lopsided(edit rng, at)),
+    1,
+  )
+}
+
+fn with_limits(edit rng: random.Rng, at: Int) -> Recipient {
+  floor = rng.below(1000)
+  Recipient { key: "{at}", weight: rng.below(1000), floor, cap: floor + 7 + rng.below(3000) }
+}
+
+// The heaviest take nearly everything until they're pinned, so this needs many rounds.
+fn lopsided(edit rng: random.Rng, at: Int) -> Recipient {
+  weight = Int.max_value() >> rng.below(63)
+  cap = if weight == 1 { none } else { some((1 << 44) + rng.below(1 << 44)) }
+  Recipient { key: "{at}", weight, floor: rng.below(1 << 44), cap }
+}
+
+fn run(name: Str, total: Int, recipients: [Recipient], step: Int) {
+  start = Clock.monotonic()
+  split = splits.split(total, recipients, step)
+  Console.print("{name}: {split.rounds.size} rounds in {(Clock.monotonic() - start).ms()} ms")
+
+  check(split.amounts().sum() + split.leftover == total, "the shares add up")
+  check(split.shares.all(share => is_fair(share, split)), "each share is fair")
+  check(split.derivations().size == recipients.size, "each share has a derivation")
+
+  // A round looks at everyone, so a round for each pin would take quadratic time.
+  check(split.rounds.size < 100, "there are few rounds")
+}
+
+// Whether the share is within its limits, and within a step of what the last round's rate gives it.
+fn is_fair(share: splits.Share, split: Split) -> Bool {
+  who = share.recipient
+  last = split.rounds.last() else return false
+  low = who.floor.round_up(split.step)
+  high = who.cap.map(cap => cap / split.step * split.step) else split.total
+
+  per = Integer.from_i128(last.weight)
+  var exact = Integer.from_int(last.amount).mul_int(who.weight)
+  if exact.compare(per.mul_int(low)) < 0 { exact = per.mul_int(low) }
+  if exact.compare(per.mul_int(high)) > 0 { exact = per.mul_int(high) }
+
+  distance = per.mul_int(share.amount).sub(exact).abs()
+  low <= share.amount <= high and distance.compare(per.mul_int(split.step)) < 0
+}
+
+fn check(holds: Bool, rule: Str) {
+  if not holds { panic("it isn't true that {rule}") }
+}
