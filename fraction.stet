@@ -5,6 +5,9 @@
 pub data Fraction { whole: Int, numerator: i128, denominator: i128 }
   where whole >= 0 and 0 <= numerator < denominator
 
+// The number times its denominator, which lets claims about it use whole numbers.
+pub spec fn Fraction.scaled(self) -> Int { @whole * @denominator + @numerator }
+
 // Prints in lowest terms, as "33 1/3", "1/3" or "33".
 pub Fraction is Shown {
   fn text(self) -> Text {
@@ -19,6 +22,7 @@ pub Fraction is Shown {
 // Returns `amount * weight / total_weight`, exactly.
 pub fn portion(amount: Int, weight: Int, total_weight: i128) -> Fraction {
   require amount >= 0, 0 <= weight <= total_weight, total_weight > 0
+  claim result.denominator == total_weight and result.scaled() == amount * weight
 
   product = i128(amount) * weight
   Fraction {

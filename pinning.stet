@@ -1,6 +1,8 @@
 // Finds each recipient's exact value, by pinning those who break a limit and dividing the rest
 // again.
 
+part proofs/pinning
+
 import ./fraction { Fraction, portion }
 
 // One round's division of an amount among the recipients who aren't pinned, whose weights add up
@@ -15,7 +17,9 @@ pub type Basis = by_weight | at_floor(Pin) | at_cap(Pin) | no_weight
 
 // A recipient whose exact value has to be from `low` to `high`.
 pub data Entry { weight: Int, low: Int, high: Int, basis: Basis }
-  where weight >= 0 and 0 <= low <= high
+  where weight >= 0
+    and 0 <= low <= high
+    and (if basis is :no_weight { weight == 0 and low == high } else { weight > 0 })
 
 type Limit = floor | cap
 
@@ -30,25 +34,61 @@ pub fn Entry.new(weight: Int, low: Int, high: Int) -> Entry {
 // there are none if nobody has any weight. The total must be between the sums of the lows and the
 // highs.
 pub fn pin_to_limits(edit entries: [Entry], total: Int) -> List<Division> {
+  proved require every entry in entries { entry.basis is :by_weight | :no_weight }
+  proved require entries.sum(entry => entry.low) <= total <= entries.sum(entry => entry.high)
+
+  spec last = last_of(result)
+
+  claim have_same_terms(entries, old entries)
+  claim every entry in entries { entry.is_settled(last) }
+  claim entries.sum(entry => entry.value_at(last)) == total * last.weight
+
+  // Every later round's rate is between these two.
+  spec var lower = Division { amount: 0, weight: 1 }
+  spec var upper = Division { amount: Int.max_value(), weight: 1 }
+  proof starts_bracketed(entries, total, lower, upper)
+
   var rounds = List<Division>()
-  while next_division(entries, total) is some(division) {
+  loop {
+    invariant have_same_terms(entries, old entries)
+    invariant is_bracketed(entries, total, lower, upper)
+    invariant lower.is_at_most(last_of(rounds)) and last_of(rounds).is_at_most(upper)
+    decreases entries.count(entry => entry.basis is :by_weight)
+
+    proof next_rate_is_between(entries, total, lower, upper)
+    division = next_division(entries, total) else break
     rounds.push(division)
     limit = limit_to_pin(entries, division) else break
-    for edit entry in entries {
-      entry = entry.pinned_if_past(limit, division, rounds.size - 1)
-    }
+
+    spec before = entries
+    pin_all_past(edit entries, limit, division, rounds.size - 1)
+    proof stays_bracketed(before, entries, total, lower, upper, division, limit)
+    spec lower = if limit == :cap { division } else { lower }
+    spec upper = if limit == :floor { division } else { upper }
   }
 
+  proof ends_settled(entries, total, lower, upper, last_of(rounds))
   rounds
+}
+
+// The round that sets the exact values. With no rounds, there's nothing to divide.
+pub fn last_of(rounds: [Division]) -> Division {
+  rounds.last() else Division { amount: 0, weight: 1 }
 }
 
 // The exact value, given the last round. Pinned values get its denominator too.
 pub fn Entry.exact(self, last: Division) -> Fraction {
+  proved require @is_settled(last)
+  claim result.denominator == last.weight and result.scaled() == @value_at(last)
+
   if @basis is :by_weight { return portion(last.amount, @weight, last.weight) }
   Fraction { whole: @pinned_amount(), numerator: 0, denominator: last.weight }
 }
 
 fn next_division(entries: [Entry], total: Int) -> Division? {
+  claim (result is none) == (free_weight(entries) == 0)
+  claim if result is some(division) { division.divides_rest(entries, total) }
+
   weight = entries.sum(entry => i128(entry.free_weight()))
   if weight == 0 { return none }
   Division { amount: total - entries.sum(entry => entry.pinned_amount()), weight }
@@ -58,20 +98,39 @@ fn next_division(entries: [Entry], total: Int) -> Division? {
 // off their floor. So only the side that's broken by more is pinned. If that's the floors, the rate
 // can only fall from here, so they stay broken, and if it's the caps, it can only rise.
 fn limit_to_pin(entries: [Entry], division: Division) -> Limit? {
+  proved require division.weight == free_weight(entries)
+  claim if result is none {
+    every entry in entries { entry.broken_at(division) is none }
+  }
+
+  claim if result is some(limit) { outweighs(limit, entries, division) }
+  claim if result is some(limit) {
+    any entry in entries { entry.broken_at(division) == limit }
+  }
+
   var limits = i128(0), weight = i128(0)
-  for entry in entries {
+  for at, entry in entries {
+    invariant limits == entries[..at].sum(each => each.broken_amount(division))
+    invariant weight == entries[..at].sum(each => each.broken_weight(division))
+
     limit = entry.broken_limit(division) else continue
     limits += if limit == :floor { entry.low } else { entry.high }
     weight += entry.weight
   }
 
+  proof broken_sides(entries, division)
   if weight == 0 { return none }
   offered = i128(division.amount).mul_div(weight, division.weight, :ceiling)
     else panic("a part of the amount is no more than the amount")
+  prove (offered - 1) * division.weight < division.amount * weight <= offered * division.weight
+  proof scaling_keeps_order(limits, offered, division.weight)
+  prove shortfall(entries, division) == limits * division.weight - division.amount * weight
   if limits >= offered { :floor } else { :cap }
 }
 
 fn Entry.broken_limit(self, division: Division) -> Limit? {
+  claim result == @broken_at(division)
+
   if @basis is not :by_weight { return none }
   offered = portion(division.amount, @weight, division.weight)
   if offered.whole < @low { return :floor }
@@ -79,10 +138,14 @@ fn Entry.broken_limit(self, division: Division) -> Limit? {
   none
 }
 
-fn Entry.pinned_if_past(self, limit: Limit, division: Division, round: Int) -> Entry {
-  if @broken_limit(division) != limit { return self }
-  pin = Pin { round, offered: portion(division.amount, @weight, division.weight) }
-  Entry { ..self, basis: if limit == :floor { :at_floor(pin) } else { :at_cap(pin) } }
+fn pin_all_past(edit entries: [Entry], limit: Limit, division: Division, round: Int) {
+  claim are_pinned_from(entries, old entries, limit, division)
+
+  for edit entry in entries {
+    if entry.broken_limit(division) != limit { continue }
+    pin = Pin { round, offered: portion(division.amount, entry.weight, division.weight) }
+    entry.basis = if limit == :floor { :at_floor(pin) } else { :at_cap(pin) }
+  }
 }
 
 fn Entry.free_weight(self) -> Int {
@@ -94,5 +157,30 @@ fn Entry.pinned_amount(self) -> Int {
     :by_weight => 0
     :at_floor(_) | :no_weight => @low
     :at_cap(_) => @high
+  }
+}
+
+// The claims above are written in these terms. A division stands for its rate, `amount / weight`,
+// and a value at that rate is multiplied by the division's weight, to keep it whole.
+
+// The entry's weight times the rate, moved inside its limits.
+pub spec fn Entry.value_at(self, rate: Division) -> Int {
+  max(@low * rate.weight, min(rate.amount * @weight, @high * rate.weight))
+}
+
+// Whether the entry is pinned at a limit exactly if this rate would break it.
+pub spec fn Entry.is_settled(self, rate: Division) -> Bool {
+  offered = rate.amount * @weight
+  match @basis {
+    :by_weight => @low * rate.weight <= offered <= @high * rate.weight and @weight <= rate.weight
+    :at_floor(_) => offered < @low * rate.weight
+    :at_cap(_) => offered > @high * rate.weight
+    :no_weight => true
+  }
+}
+
+pub spec fn have_same_terms(a: [Entry], b: [Entry]) -> Bool {
+  a.size == b.size and every at in 0..a.size {
+    a[at].weight == b[at].weight and a[at].low == b[at].low and a[at].high == b[at].high
   }
 }

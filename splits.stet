@@ -48,9 +48,7 @@ pub fn split(total: Int, recipients: [Recipient], step: Int = 1) -> Split fails 
 
   var entries = recipients.map(who => Entry(who.weight, Int(who.least(step)), Int(who.most(step))))
   rounds = pinning.pin_to_limits(edit entries, amount)
-
-  // With no rounds, nobody has any weight, and so there's nothing to divide.
-  last = rounds.last() else Division { amount: 0, weight: 1 }
+  last = pinning.last_of(rounds)
   dues = List.filled_by(entries.size, at => Due {
     key: recipients[at].key,
     exact: entries[at].exact(last),
