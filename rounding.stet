@@ -1,5 +1,7 @@
 // Turns exact values into whole steps, by largest remainders.
 
+part proofs/rounding
+
 import ./fraction { Fraction }
 
 // What one recipient is due before rounding.
@@ -10,17 +12,44 @@ pub data Due { key: Str, exact: Fraction }
 // denominator, and add up to the total apart from at most its last part of a step.
 pub fn round_to_steps(dues: [Due], total: Int, step: Int) -> List<Int> {
   require step >= 1
+  proved require total >= 0 and add_up_to(dues, total, step)
+
+  claim result.size == dues.size
+  claim result.sum() == total - total % step
+  claim every at, due in dues { due.exact.rounds_to(result[at], step) }
+  claim every winner in 0..dues.size {
+    every loser in 0..dues.size {
+      if result[winner] > dues[winner].exact.whole and result[loser] <= dues[loser].exact.whole {
+        not dues[loser].outranks(dues[winner], step)
+      }
+    }
+  }
 
   var amounts = dues.map(due => rounded_down(due.exact, step))
+  spec floors = amounts
   spare_steps = (total - amounts.sum()) / step
+  proof remainders_cover_spare_steps(dues, floors, total, step)
 
   var queue = List.filled_by(dues.size, at => at)
+  prove queue == range_list(0, dues.size)
   queue.sort_by(at => rank(dues[at], step))
-  for at in queue[..spare_steps] { amounts[at] += step }
+  proof lists_each_index_once(queue, dues.size)
+  prove is_ranked(queue, dues, step)
+  proof winners_have_remainders(queue, dues, step, spare_steps)
+
+  for place in 0..spare_steps {
+    invariant amounts.size == dues.size and amounts.sum() == floors.sum() + place * step
+    invariant every other, at in queue {
+      amounts[at] == floors[at] + if other < place { step } else { 0 }
+    }
+
+    amounts[queue[place]] += step
+  }
+
   amounts
 }
 
-pub fn rounded_down(exact: Fraction, step: Int) -> Int {
+fn rounded_down(exact: Fraction, step: Int) -> Int {
   require step >= 1
 
   exact.whole - exact.whole % step
@@ -31,4 +60,26 @@ fn rank(due: Due, step: Int) -> (Int, i128, Str) {
   require step >= 1
 
   (-(due.exact.whole % step), -due.exact.numerator, due.key)
+}
+
+// The claims above are written in these terms.
+
+pub spec fn add_up_to(dues: [Due], total: Int, step: Int) -> Bool {
+  denominator = denominator_of(dues)
+  step >= 1
+    and (every due in dues { due.exact.denominator == denominator })
+    and (total - total % step) * denominator
+      <= dues.sum(due => due.exact.scaled())
+      <= total * denominator
+}
+
+pub spec fn denominator_of(dues: [Due]) -> Int {
+  if dues.size == 0 { 1 } else { dues[0].exact.denominator }
+}
+
+// Whether this has the larger remainder, or an equal one and the earlier key.
+pub spec fn Due.outranks(self, other: Due, step: Int) -> Bool {
+  mine = @exact.remainder(step)
+  theirs = other.exact.remainder(step)
+  mine > theirs or (mine == theirs and @key < other.key)
 }

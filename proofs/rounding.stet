@@ -1,0 +1,98 @@
+// Why there's a remainder for every spare step: the remainders add up to at least the spare steps,
+// and each is less than one.
+
+part of rounding
+
+spec fn is_ranked(queue: [Int], dues: [Due], step: Int) -> Bool {
+  (every at in queue { 0 <= at < dues.size }) and every later in 0..queue.size {
+    every earlier in 0..later { not dues[queue[later]].outranks(dues[queue[earlier]], step) }
+  }
+}
+
+spec fn remainder_at(dues: [Due], at: Int, step: Int) -> Int {
+  if 0 <= at < dues.size { dues[at].exact.remainder(step) } else { 0 }
+}
+
+proof fn rounding_either_way(exact: Fraction, step: Int) {
+  require step >= 1
+
+  spec down = exact.whole - exact.whole % step
+
+  claim 0 <= exact.remainder(step) < step * exact.denominator
+  claim exact.scaled() == down * exact.denominator + exact.remainder(step)
+  claim exact.rounds_to(down, step)
+  claim if exact.remainder(step) > 0 { exact.rounds_to(down + step, step) }
+}
+
+spec fn are_rounded_down(floors: [Int], dues: [Due], step: Int) -> Bool {
+  step >= 1
+    and floors.size == dues.size
+    and every at, due in dues { floors[at] == due.exact.whole - due.exact.whole % step }
+}
+
+proof fn floors_and_remainders_add_up(dues: [Due], floors: [Int], step: Int, denominator: Int) {
+  require are_rounded_down(floors, dues, step),
+    every due in dues { due.exact.denominator == denominator }
+  claim dues.sum(due => due.exact.scaled())
+    == floors.sum() * denominator + dues.sum(due => due.exact.remainder(step))
+  claim floors.sum() == dues.sum(due => due.exact.whole / step) * step
+  claim floors.sum() >= 0 and dues.sum(due => due.exact.remainder(step)) >= 0
+
+  if dues.size > 0 {
+    last = dues.size - 1
+    floors_and_remainders_add_up(dues[..last], floors[..last], step, denominator)
+    rounding_either_way(dues[last].exact, step)
+  }
+}
+
+proof fn remainders_cover_spare_steps(dues: [Due], floors: [Int], total: Int, step: Int) {
+  require are_rounded_down(floors, dues, step), total >= 0, add_up_to(dues, total, step)
+
+  spec spare_steps = (total - floors.sum()) / step
+
+  claim 0 <= floors.sum() <= total
+  claim floors.sum() + spare_steps * step == total - total % step
+  claim dues.sum(due => due.exact.remainder(step)) >= spare_steps * step * denominator_of(dues)
+
+  floors_and_remainders_add_up(dues, floors, step, denominator_of(dues))
+  scaling_keeps_order(floors.sum(), total, denominator_of(dues))
+}
+
+proof fn lists_each_index_once(queue: [Int], size: Int) {
+  require size >= 0, is_permutation(queue, range_list(0, size))
+  claim queue.size == size and every at in queue { 0 <= at < size }
+  claim every at in 0..size { queue.has(at) }
+  claim queue.all_distinct(at => at)
+
+  permutation_has_same_items(queue, range_list(0, size))
+  permutation_distinct(queue, range_list(0, size), at => at)
+  prove every at in 0..size { range_list(0, size)[at] == at }
+}
+
+proof fn winners_have_remainders(queue: [Int], dues: [Due], step: Int, winners: Int) {
+  require step >= 1, is_permutation(queue, range_list(0, dues.size)), is_ranked(queue, dues, step)
+  require every due in dues { due.exact.denominator == denominator_of(dues) }
+  require dues.sum(due => due.exact.remainder(step)) >= winners * step * denominator_of(dues)
+  claim winners <= queue.size
+  claim every place in 0..winners { remainder_at(dues, queue[place], step) > 0 }
+
+  one_step = step * denominator_of(dues)
+  permutation_sum(queue, range_list(0, dues.size), at => remainder_at(dues, at, step))
+  prove queue.sum(at => remainder_at(dues, at, step)) == dues.sum(due => due.exact.remainder(step))
+  prove every at in queue { 0 <= remainder_at(dues, at, step) <= one_step } by {
+    rounding_either_way(dues[at].exact, step)
+  }
+
+  sum_bounds(queue, at => remainder_at(dues, at, step), 0, one_step)
+  scaling_keeps_order(winners, queue.size, one_step)
+  prove winners <= queue.size
+
+  // If one had no remainder, nor would any after it, and those before it are too few.
+  prove every place in 0..winners { remainder_at(dues, queue[place], step) > 0 } by {
+    if remainder_at(dues, queue[place], step) == 0 {
+      sum_bounds(queue[..place], at => remainder_at(dues, at, step), 0, one_step)
+      sum_bounds(queue[place..], at => remainder_at(dues, at, step), 0, 0)
+      scaling_keeps_order(place, winners, one_step)
+    }
+  }
+}
