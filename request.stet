@@ -1,5 +1,7 @@
 // What a caller asks for, and the reasons that it can be refused.
 
+part refusal_rules
+
 // Someone or something that gets a share. Keys have to differ, since they settle ties. A recipient
 // whose weight is 0 gets only its floor.
 pub data Recipient { key: Text, weight: Int, floor: Int = 0, cap: Int? = none }
@@ -47,6 +49,9 @@ fn Recipient.limits_text(self) -> Text {
 // Refuses a request that makes no sense, or has a recipient that no share could satisfy. Of several
 // faulty recipients it names the earliest key, so that their order doesn't matter.
 pub fn check(total: Int, recipients: [Recipient], step: Int) fails Problem {
+  claim succeeds == is_valid(total, recipients, step)
+  claim if fails Problem(problem) { problem.is_true_of(total, recipients, step) }
+
   if total < 0 { fail :negative_total(total) }
   if step < 1 { fail :step_below_one(step) }
   if earliest_repeated_key(recipients) is some(key) { fail :repeated_key(key) }
@@ -58,8 +63,18 @@ pub fn check(total: Int, recipients: [Recipient], step: Int) fails Problem {
 }
 
 fn earliest_repeated_key(recipients: [Recipient]) -> Text? {
+  claim (result is none) == recipients.all_distinct(who => who.key)
+  claim if result is some(key) { recipients.count(who => who.key == key) > 1 }
+
   var seen = Set<Text>(), repeated = List<Text>()
-  for who in recipients {
+  for at, who in recipients {
+    invariant every key: Text {
+      seen.has(key) == recipients[..at].any(each => each.key == key)
+    }
+
+    invariant repeated.is_empty() == recipients[..at].all_distinct(each => each.key)
+    invariant every key in repeated { recipients[..at].count(each => each.key == key) > 1 }
+
     if not seen.add(who.key) { repeated.push(who.key) }
   }
 
@@ -68,6 +83,7 @@ fn earliest_repeated_key(recipients: [Recipient]) -> Text? {
 
 fn Recipient.fault(self, step: Int) -> Problem? {
   require step >= 1
+  claim (result is none) == @is_valid(step)
 
   if @weight < 0 { return :negative_weight(self) }
   if @floor < 0 { return :negative_floor(self) }
@@ -81,6 +97,10 @@ fn Recipient.fault(self, step: Int) -> Problem? {
 // That's all of it, unless the caps have no room for its last piece, which is smaller than a step.
 pub fn amount_to_divide(total: Int, recipients: [Recipient], step: Int) -> Int fails Problem {
   require total >= 0, step >= 1
+  proved require is_valid(total, recipients, step)
+  claim succeeds == can_be_met(total, recipients, step)
+  claim if succeeds { result == min(total, room(recipients, step)) }
+  claim if fails Problem(problem) { problem.is_true_of(total, recipients, step) }
 
   needed = recipients.sum(who => who.least(step))
   if needed > total { fail :floors_too_high(needed, total, step) }
@@ -94,6 +114,7 @@ pub fn amount_to_divide(total: Int, recipients: [Recipient], step: Int) -> Int f
 // The floor, raised to a multiple of the step, which may be too large for an Int.
 pub fn Recipient.least(self, step: Int) -> i128 {
   require step >= 1
+  claim result == @lowest(step)
 
   (i128(@floor) + step - 1) / step * step
 }
@@ -102,6 +123,7 @@ pub fn Recipient.least(self, step: Int) -> i128 {
 // cap it's the largest Int, which no share can pass.
 pub fn Recipient.most(self, step: Int) -> i128 {
   require step >= 1
+  claim result == @highest(step)
 
   if @weight == 0 { return @least(step) }
   cap = @cap else return Int.max_value()
