@@ -9,7 +9,7 @@
 
 pub module
 
-part explain
+part explain, share_rules, proofs/splits
 
 import ./fraction
 import ./pinning { Entry }
@@ -37,23 +37,95 @@ pub type Split {
   pub readonly leftover: Int,
   pub readonly rounds: List<Division>,
 } where step >= 1
+  // No unit is lost or made up.
+  claim @shares.sum(share => share.amount) + @leftover == @total and 0 <= @leftover < @step
+  // Every share is whole steps, and within its floor and cap as they were given.
+  claim every share in @shares { allows(share.recipient, share.amount, @step) }
+  // The exact values all come from the last round's rate, and only those who'd break a limit at
+  // that rate are pinned.
+  claim every share in @shares { share.follows(pinning.last_of(@rounds), @step) }
+  // They add up to the total, or else to all that there's room for.
+  claim @shares.sum(share => share.exact.scaled())
+    == min(@total, request.room(recipients_of(@shares), @step)) * pinning.last_of(@rounds).weight
+  // Every share is less than a step from its exact value.
+  claim every share in @shares { share.exact.rounds_to(share.amount, @step) }
+  // Nobody who's rounded down has a better right to a leftover step than someone who got one.
+  claim every winner in @shares {
+    every loser in @shares {
+      if winner.has_extra_step() and not loser.has_extra_step() {
+        not loser.outranks(winner, @step)
+      }
+    }
+  }
 
 pub Split is Equal
 
 // Splits the total in proportion to the weights, as far as the floors and caps allow. Every share
 // is a multiple of the step, so a limit that isn't one counts as the nearest multiple inside it.
 pub fn split(total: Int, recipients: [Recipient], step: Int = 1) -> Split fails Problem {
+  claim succeeds
+    == (request.is_valid(total, recipients, step) and request.can_be_met(total, recipients, step))
+  claim if fails Problem(problem) { problem.is_true_of(total, recipients, step) }
+  claim if succeeds {
+    result.total == total and result.step == step and recipients_of(result.shares) == recipients
+  }
+
   request.check(total, recipients, step)
   amount = request.amount_to_divide(total, recipients, step)
 
-  var entries = recipients.map(who => Entry(who.weight, Int(who.least(step)), Int(who.most(step))))
+  var entries = entries_for(recipients, step)
   rounds = pinning.pin_to_limits(edit entries, amount)
-  last = pinning.last_of(rounds)
+  shares = rounded_shares(recipients, entries, pinning.last_of(rounds), total, step)
+  Split { total, step, shares, leftover: total % step, rounds }
+}
+
+fn entries_for(recipients: [Recipient], step: Int) -> List<Entry> {
+  proved require step >= 1 and every who in recipients { who.is_valid(step) }
+  proved require request.need(recipients, step) <= Int.max_value()
+  claim stand_for(result, recipients, step)
+  claim every entry in result { entry.basis is :by_weight | :no_weight }
+  claim result.sum(entry => entry.low) == request.need(recipients, step)
+  claim result.sum(entry => entry.high) == request.room(recipients, step)
+
+  recipients.map(who => Entry(who.weight, Int(who.least(step)), Int(who.most(step))))
+}
+
+fn rounded_shares(
+  recipients: [Recipient],
+  entries: [Entry],
+  last: Division,
+  total: Int,
+  step: Int,
+) -> List<Share> {
+  spec amount = min(total, request.room(recipients, step))
+
+  proved require request.is_valid(total, recipients, step)
+    and total < request.room(recipients, step) + step
+  proved require stand_for(entries, recipients, step)
+    and every entry in entries { entry.is_settled(last) }
+  proved require entries.sum(entry => entry.value_at(last)) == amount * last.weight
+
+  claim recipients_of(result) == recipients
+  claim result.sum(share => share.amount) == total - total % step
+  claim every share in result { allows(share.recipient, share.amount, step) }
+  claim every share in result { share.follows(last, step) }
+  claim result.sum(share => share.exact.scaled()) == amount * last.weight
+  claim every share in result { share.exact.rounds_to(share.amount, step) }
+  claim every winner in result {
+    every loser in result {
+      if winner.has_extra_step() and not loser.has_extra_step() { not loser.outranks(winner, step) }
+    }
+  }
+
   dues = List.filled_by(entries.size, at => Due {
     key: recipients[at].key,
     exact: entries[at].exact(last),
   })
 
+  prove dues.sum(due => due.exact.scaled()) == amount * last.weight
+  proof room_holds_whole_steps(recipients, total, step)
+  proof scaling_keeps_order(total - total % step, amount, last.weight)
+  proof scaling_keeps_order(amount, total, last.weight)
   amounts = rounding.round_to_steps(dues, total, step)
 
   shares = List.filled_by(entries.size, at => Share {
@@ -63,7 +135,12 @@ pub fn split(total: Int, recipients: [Recipient], step: Int = 1) -> Split fails 
     basis: entries[at].basis,
   })
 
-  Split { total, step, shares, leftover: total % step, rounds }
+  prove every share in shares { share.follows(last, step) }
+  prove every share in shares { allows(share.recipient, share.amount, step) } by {
+    rounding_keeps_limits(share, last, step)
+  }
+
+  shares
 }
 
 // The amounts alone, in the order that the recipients were given.

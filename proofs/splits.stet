@@ -1,0 +1,64 @@
+// What joins the proofs of the request, the pinning and the rounding.
+
+part of splits
+
+spec fn stand_for(entries: [Entry], recipients: [Recipient], step: Int) -> Bool {
+  entries.size == recipients.size and every at, who in recipients {
+    entries[at].weight == who.weight
+      and entries[at].low == who.lowest(step)
+      and entries[at].high == who.highest(step)
+  }
+}
+
+proof fn multiples_are_a_step_apart(a: Int, b: Int, step: Int) {
+  require step >= 1, a % step == 0, b % step == 0
+  claim if a < b { a + step <= b }
+  claim (a + b) % step == 0
+
+  scaling_keeps_order(a / step, b / step, step)
+}
+
+// The room is a multiple of the step, unless someone with no cap makes it as large as any total.
+proof fn room_holds_whole_steps(recipients: [Recipient], total: Int, step: Int) {
+  require request.is_valid(total, recipients, step), total <= Int.max_value()
+  require total < request.room(recipients, step) + step
+  claim total - total % step <= request.room(recipients, step)
+
+  room_is_whole_steps(recipients, step)
+  if request.room(recipients, step) < total {
+    multiples_are_a_step_apart(request.room(recipients, step), total - total % step, step)
+  }
+}
+
+proof fn room_is_whole_steps(recipients: [Recipient], step: Int) {
+  require step >= 1, every who in recipients { who.is_valid(step) }
+
+  spec room = request.room(recipients, step)
+
+  claim room >= 0 and (room % step == 0 or room >= Int.max_value())
+
+  if recipients.last() is some(last) {
+    others = recipients[..recipients.size - 1]
+    room_is_whole_steps(others, step)
+    if request.room(others, step) % step == 0 and last.highest(step) % step == 0 {
+      multiples_are_a_step_apart(request.room(others, step), last.highest(step), step)
+    }
+  }
+}
+
+// The limits are multiples of the step, so rounding a value that's between them can't pass one.
+proof fn rounding_keeps_limits(share: Share, rate: Division, step: Int) {
+  require step >= 1, share.recipient.is_valid(step)
+  require share.follows(rate, step), share.exact.rounds_to(share.amount, step)
+  claim allows(share.recipient, share.amount, step)
+
+  who = share.recipient
+  scaling_keeps_order(who.lowest(step), share.amount + step, rate.weight)
+  multiples_are_a_step_apart(share.amount, who.lowest(step), step)
+  if who.weight == 0 or who.cap is not none {
+    multiples_are_a_step_apart(who.highest(step), who.lowest(step), step)
+    scaling_keeps_order(who.lowest(step), who.highest(step), rate.weight)
+    scaling_keeps_order(share.amount - step, who.highest(step), rate.weight)
+    multiples_are_a_step_apart(who.highest(step), share.amount, step)
+  }
+}
