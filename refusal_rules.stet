@@ -43,6 +43,10 @@ pub spec fn can_be_met(total: Int, recipients: [Recipient], step: Int) -> Bool {
   need(recipients, step) <= total < room(recipients, step) + step
 }
 
+pub spec fn is_acceptable(total: Int, recipients: [Recipient], step: Int) -> Bool {
+  is_valid(total, recipients, step) and can_be_met(total, recipients, step)
+}
+
 // Whether the request really has this problem, with the numbers that it gives.
 pub spec fn Problem.is_true_of(self, total: Int, recipients: [Recipient], step: Int) -> Bool {
   match self {

@@ -38,7 +38,8 @@ pub type Split {
   pub readonly rounds: List<Division>,
 } where step >= 1
   // No unit is lost or made up.
-  claim @shares.sum(share => share.amount) + @leftover == @total and 0 <= @leftover < @step
+  claim @shares.sum(share => share.amount) + @leftover == @total
+  claim @leftover == @total % @step and 0 <= @leftover < @step
   // Every share is whole steps, and within its floor and cap as they were given.
   claim every share in @shares { allows(share.recipient, share.amount, @step) }
   // The exact values all come from the last round's rate, and only those who'd break a limit at
@@ -63,8 +64,7 @@ pub Split is Equal
 // Splits the total in proportion to the weights, as far as the floors and caps allow. Every share
 // is a multiple of the step, so a limit that isn't one counts as the nearest multiple inside it.
 pub fn split(total: Int, recipients: [Recipient], step: Int = 1) -> Split fails Problem {
-  claim succeeds
-    == (request.is_valid(total, recipients, step) and request.can_be_met(total, recipients, step))
+  claim succeeds == request.is_acceptable(total, recipients, step)
   claim if fails Problem(problem) { problem.is_true_of(total, recipients, step) }
   claim if succeeds {
     result.total == total and result.step == step and recipients_of(result.shares) == recipients

@@ -62,3 +62,13 @@ proof fn rounding_keeps_limits(share: Share, rate: Division, step: Int) {
     multiples_are_a_step_apart(who.highest(step), share.amount, step)
   }
 }
+
+pub proof fn allowed_is_within_limits(who: Recipient, amount: Int, step: Int) {
+  require who.weight >= 0, who.floor >= 0, allows(who, amount, step), amount <= Int.max_value()
+  claim who.is_valid(step) and who.lowest(step) <= amount <= who.highest(step)
+
+  multiples_are_a_step_apart(amount, who.lowest(step), step)
+  if who.weight == 0 or who.cap is not none {
+    multiples_are_a_step_apart(who.highest(step), amount, step)
+  }
+}

@@ -1,0 +1,275 @@
+// Why the order of the recipients can't matter: the claims on Split leave room for only one answer.
+//
+// A higher rate gives nobody less, so two rates that give the same sum give everyone the same exact
+// value. Remainders then rank alike in both splits, so if anyone had more in one of them, nobody
+// could have less there, and its amounts would add up to more.
+
+part of proved
+
+spec fn are_rivals(a: Split, b: Split) -> Bool {
+  a.total == b.total
+    and a.step == b.step
+    and a.leftover == b.leftover
+    and a.shares.all(share => share.recipient.weight >= 0)
+    and b.shares.all(share => share.recipient.weight >= 0)
+    and is_permutation(splits.recipients_of(a.shares), splits.recipients_of(b.shares))
+    and a.shares.all_distinct(share => share.recipient.key)
+    and b.shares.all_distinct(share => share.recipient.key)
+}
+
+proof fn higher_rate_gives_no_less(who: Recipient, low: Division, high: Division, step: Int) {
+  require who.weight >= 0, low.amount * high.weight <= high.amount * low.weight
+  claim splits.fair_value(who, low, step) * high.weight
+    <= splits.fair_value(who, high, step) * low.weight
+
+  scaling_keeps_order(low.amount * high.weight, high.amount * low.weight, who.weight)
+  scaling_moves_inside(
+    who.lowest(step) * low.weight,
+    low.amount * who.weight,
+    who.highest(step) * low.weight,
+    high.weight,
+  )
+  scaling_moves_inside(
+    who.lowest(step) * high.weight,
+    high.amount * who.weight,
+    who.highest(step) * high.weight,
+    low.weight,
+  )
+}
+
+proof fn scaling_moves_inside(low: Int, value: Int, high: Int, factor: Int) {
+  require factor > 0
+  claim max(low, min(value, high)) * factor == max(low * factor, min(value * factor, high * factor))
+}
+
+proof fn equal_sums_have_equal_terms(
+  recipients: [Recipient],
+  f: fn(Recipient) -> Int,
+  g: fn(Recipient) -> Int,
+) {
+  require every who in recipients { f(who) <= g(who) }
+  claim recipients.sum(f) <= recipients.sum(g)
+  claim if recipients.sum(f) == recipients.sum(g) {
+    every who in recipients { f(who) == g(who) }
+  }
+
+  if recipients.size > 0 {
+    equal_sums_have_equal_terms(recipients[..recipients.size - 1], f, g)
+  }
+}
+
+proof fn rates_agree(
+  recipients: [Recipient],
+  low: Division,
+  high: Division,
+  amount: Int,
+  step: Int,
+) {
+  require every who in recipients { who.weight >= 0 }
+  require low.amount * high.weight <= high.amount * low.weight
+  require recipients.sum(who => splits.fair_value(who, low, step)) == amount * low.weight
+  require recipients.sum(who => splits.fair_value(who, high, step)) == amount * high.weight
+  claim every who in recipients {
+    splits.fair_value(who, low, step) * high.weight
+      == splits.fair_value(who, high, step) * low.weight
+  }
+
+  prove every who in recipients {
+    high.weight * splits.fair_value(who, low, step)
+      <= low.weight * splits.fair_value(who, high, step)
+  } by {
+    higher_rate_gives_no_less(who, low, high, step)
+  }
+
+  sum_scaled(
+    recipients,
+    high.weight,
+    who => splits.fair_value(who, low, step),
+    who => high.weight * splits.fair_value(who, low, step),
+  )
+  sum_scaled(
+    recipients,
+    low.weight,
+    who => splits.fair_value(who, high, step),
+    who => low.weight * splits.fair_value(who, high, step),
+  )
+  equal_sums_have_equal_terms(
+    recipients,
+    who => high.weight * splits.fair_value(who, low, step),
+    who => low.weight * splits.fair_value(who, high, step),
+  )
+}
+
+spec fn have_same_value(x: Share, y: Share) -> Bool {
+  x.exact.scaled() * y.exact.denominator == y.exact.scaled() * x.exact.denominator
+}
+
+proof fn exact_values_agree(a: Split, b: Split) {
+  require are_rivals(a, b)
+  claim every x in a.shares {
+    every y in b.shares {
+      if x.recipient == y.recipient { have_same_value(x, y) }
+    }
+  }
+
+  recipients = splits.recipients_of(a.shares)
+  reordered = splits.recipients_of(b.shares)
+  step = a.step
+  first = pinning.last_of(a.rounds)
+  second = pinning.last_of(b.rounds)
+  amount = min(a.total, request.room(recipients, step))
+
+  permutation_sum(recipients, reordered, who => who.highest(step))
+  permutation_sum(recipients, reordered, who => splits.fair_value(who, second, step))
+  sum_same(
+    a.shares,
+    share => share.exact.scaled(),
+    share => splits.fair_value(share.recipient, first, step),
+  )
+  sum_same(
+    b.shares,
+    share => share.exact.scaled(),
+    share => splits.fair_value(share.recipient, second, step),
+  )
+  if first.amount * second.weight <= second.amount * first.weight {
+    rates_agree(recipients, first, second, amount, step)
+  } else {
+    rates_agree(recipients, second, first, amount, step)
+  }
+
+  prove every at, x in a.shares { recipients[at] == x.recipient }
+}
+
+proof fn same_value_has_same_parts(x: Share, y: Share, step: Int) {
+  require have_same_value(x, y), step >= 1
+  claim x.exact.whole == y.exact.whole
+  claim x.exact.remainder(step) * y.exact.denominator
+    == y.exact.remainder(step) * x.exact.denominator
+
+  scaling_keeps_order(x.exact.whole, y.exact.whole, x.exact.denominator * y.exact.denominator)
+  scaling_keeps_order(x.exact.numerator, x.exact.denominator, y.exact.denominator)
+  scaling_keeps_order(y.exact.numerator, y.exact.denominator, x.exact.denominator)
+  scaling_keeps_order(0, x.exact.numerator, y.exact.denominator)
+  scaling_keeps_order(0, y.exact.numerator, x.exact.denominator)
+  prove x.exact.whole == y.exact.whole
+}
+
+proof fn rounds_down_or_up(share: Share, step: Int) {
+  require share.exact.rounds_to(share.amount, step)
+  claim share.amount
+    == share.exact.whole / step * step + if share.has_extra_step() { step } else { 0 }
+
+  scaling_keeps_order(share.amount - step, share.exact.whole + 1, share.exact.denominator)
+  scaling_keeps_order(share.exact.whole, share.amount + step, share.exact.denominator)
+  prove share.amount - step <= share.exact.whole < share.amount + step
+  scaling_keeps_order(share.amount / step, share.exact.whole / step, step)
+  scaling_keeps_order(share.amount / step - 1, share.exact.whole / step, step)
+}
+
+// x and y are two recipients' shares in one split, and other_x and other_y theirs in the other.
+proof fn no_step_changes_hands(x: Share, other_x: Share, y: Share, other_y: Share, step: Int) {
+  require x.recipient == other_x.recipient,
+    y.recipient == other_y.recipient,
+    x.recipient.key != y.recipient.key
+  require have_same_value(x, other_x), have_same_value(y, other_y)
+  require x.exact.denominator == y.exact.denominator,
+    other_x.exact.denominator == other_y.exact.denominator
+  require x.exact.rounds_to(x.amount, step), other_x.exact.rounds_to(other_x.amount, step)
+  require y.exact.rounds_to(y.amount, step), other_y.exact.rounds_to(other_y.amount, step)
+  require x.amount > other_x.amount, y.amount < other_y.amount
+  claim x.has_extra_step() and other_y.has_extra_step()
+  claim not y.has_extra_step() and not other_x.has_extra_step()
+  claim y.outranks(x, step) or other_x.outranks(other_y, step)
+
+  same_value_has_same_parts(x, other_x, step)
+  same_value_has_same_parts(y, other_y, step)
+  rounds_down_or_up(x, step)
+  rounds_down_or_up(y, step)
+  rounds_down_or_up(other_x, step)
+  rounds_down_or_up(other_y, step)
+  scaling_keeps_order(x.exact.remainder(step), y.exact.remainder(step), other_x.exact.denominator)
+  scaling_keeps_order(
+    other_x.exact.remainder(step),
+    other_y.exact.remainder(step),
+    x.exact.denominator,
+  )
+}
+
+spec fn amount_for(shares: [Share], who: Recipient) -> Int {
+  if shares.find_where(share => share.recipient.key == who.key) is some(at) {
+    shares[at].amount
+  } else {
+    0
+  }
+}
+
+proof fn amounts_are_found(shares: [Share]) {
+  require shares.all_distinct(share => share.recipient.key)
+  claim every share in shares { amount_for(shares, share.recipient) == share.amount }
+  claim splits.recipients_of(shares).sum(who => amount_for(shares, who))
+    == shares.sum(share => share.amount)
+
+  prove every share in shares { amount_for(shares, share.recipient) == share.amount }
+
+  sum_same(shares, share => amount_for(shares, share.recipient), share => share.amount)
+}
+
+proof fn nobody_gets_less(a: Split, b: Split, x: Share, other_x: Share, who: Recipient) {
+  require are_rivals(a, b)
+  require a.shares.has(x),
+    b.shares.has(other_x),
+    x.recipient == other_x.recipient,
+    x.amount > other_x.amount
+  require splits.recipients_of(a.shares).has(who)
+  claim amount_for(b.shares, who) <= amount_for(a.shares, who)
+
+  exact_values_agree(a, b)
+  amounts_are_found(a.shares)
+  amounts_are_found(b.shares)
+  permutation_has_same_items(splits.recipients_of(a.shares), splits.recipients_of(b.shares))
+  if a.shares.first_where(share => share.recipient == who) is some(y)
+      and b.shares.first_where(share => share.recipient == who) is some(other_y)
+      and y.amount < other_y.amount {
+    no_step_changes_hands(x, other_x, y, other_y, a.step)
+  }
+}
+
+proof fn nobody_gets_more(a: Split, b: Split, x: Share, other_x: Share) {
+  require are_rivals(a, b)
+  require a.shares.has(x), b.shares.has(other_x), x.recipient == other_x.recipient
+  claim x.amount <= other_x.amount
+
+  recipients = splits.recipients_of(a.shares)
+  if x.amount > other_x.amount {
+    prove every who in recipients { amount_for(b.shares, who) <= amount_for(a.shares, who) } by {
+      nobody_gets_less(a, b, x, other_x, who)
+    }
+
+    amounts_are_found(a.shares)
+    amounts_are_found(b.shares)
+    permutation_sum(recipients, splits.recipients_of(b.shares), who => amount_for(b.shares, who))
+    equal_sums_have_equal_terms(
+      recipients,
+      who => amount_for(b.shares, who),
+      who => amount_for(a.shares, who),
+    )
+    prove recipients.has(x.recipient)
+  }
+}
+
+proof fn only_one_split_fits(a: Split, b: Split) {
+  require are_rivals(a, b)
+  claim pay_the_same(a, b)
+
+  permutation_has_same_items(splits.recipients_of(a.shares), splits.recipients_of(b.shares))
+  prove every x in a.shares {
+    every y in b.shares {
+      if x.recipient.key == y.recipient.key { x.amount == y.amount }
+    }
+  } by {
+    prove splits.recipients_of(b.shares).has(x.recipient)
+    prove x.recipient == y.recipient
+    nobody_gets_more(a, b, x, y)
+    nobody_gets_more(b, a, y, x)
+  }
+}

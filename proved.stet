@@ -1,0 +1,62 @@
+// Laws about `split` that one call can't show. This file is only here for its proofs. `split`
+// claims that it succeeds exactly when `is_acceptable` is true.
+
+part proofs/order
+
+import ./pinning
+import ./request
+import ./splits { Division, Recipient, Share, Split }
+
+// If any amounts at all would satisfy a well-formed request, it isn't refused.
+pub proof fn refuses_only_the_impossible(
+  total: Int,
+  recipients: [Recipient],
+  step: Int,
+  amounts: [Int],
+) {
+  require total <= Int.max_value(), step >= 1, recipients.all_distinct(who => who.key)
+  require every who in recipients { who.weight >= 0 and who.floor >= 0 }
+  require amounts.size == recipients.size, total - step < amounts.sum() <= total
+  require every at, who in recipients { splits.allows(who, amounts[at], step) }
+  claim request.is_acceptable(total, recipients, step)
+
+  prove every amount in amounts { 0 <= amount <= total }
+  prove every at, who in recipients {
+    who.is_valid(step) and who.lowest(step) <= amounts[at] <= who.highest(step)
+  } by {
+    splits.allowed_is_within_limits(who, amounts[at], step)
+  }
+
+  prove request.need(recipients, step) <= amounts.sum() <= request.room(recipients, step)
+}
+
+// Reordering the recipients changes neither whether they're refused, nor anyone's amount.
+pub proof fn order_is_ignored(
+  total: Int,
+  recipients: [Recipient],
+  reordered: [Recipient],
+  step: Int,
+) {
+  require is_permutation(recipients, reordered)
+  claim request.is_acceptable(total, recipients, step)
+    == request.is_acceptable(total, reordered, step)
+  claim if splits.split(total, recipients, step) returns a
+      and splits.split(total, reordered, step) returns b {
+    pay_the_same(a, b)
+  }
+
+  permutation_distinct(recipients, reordered, who => who.key)
+  permutation_has_same_items(recipients, reordered)
+  if splits.split(total, recipients, step) returns a
+      and splits.split(total, reordered, step) returns b {
+    only_one_split_fits(a, b)
+  }
+}
+
+spec fn pay_the_same(a: Split, b: Split) -> Bool {
+  every x in a.shares {
+    every y in b.shares {
+      if x.recipient.key == y.recipient.key { x.amount == y.amount }
+    }
+  }
+}
