@@ -39,6 +39,8 @@ pub fn pin_to_limits(edit entries: [Entry], total: Int) -> List<Division> {
 
   spec last = last_of(result)
 
+  claim never panics
+  claim terminates
   claim have_same_terms(entries, old entries)
   claim every entry in entries { entry.is_settled(last) }
   claim entries.sum(entry => entry.value_at(last)) == total * last.weight
@@ -63,6 +65,11 @@ pub fn pin_to_limits(edit entries: [Entry], total: Int) -> List<Division> {
     spec before = entries
     pin_all_past(edit entries, limit, division, rounds.size - 1)
     proof stays_bracketed(before, entries, total, lower, upper, division, limit)
+    proof pins_someone(before, entries, limit, division)
+    prove before.count(entry => entry.broken_at(division) == limit) > 0
+    prove 0
+      <= entries.count(entry => entry.basis is :by_weight)
+      < before.count(entry => entry.basis is :by_weight)
     spec lower = if limit == :cap { division } else { lower }
     spec upper = if limit == :floor { division } else { upper }
   }
@@ -86,6 +93,8 @@ pub fn Entry.exact(self, last: Division) -> Fraction {
 }
 
 fn next_division(entries: [Entry], total: Int) -> Division? {
+  proved require pinned_amount(entries) <= total
+  claim never panics
   claim (result is none) == (free_weight(entries) == 0)
   claim if result is some(division) { division.divides_rest(entries, total) }
 
@@ -99,6 +108,7 @@ fn next_division(entries: [Entry], total: Int) -> Division? {
 // can only fall from here, so they stay broken, and if it's the caps, it can only rise.
 fn limit_to_pin(entries: [Entry], division: Division) -> Limit? {
   proved require division.weight == free_weight(entries)
+  claim never panics
   claim if result is none {
     every entry in entries { entry.broken_at(division) is none }
   }
@@ -108,6 +118,7 @@ fn limit_to_pin(entries: [Entry], division: Division) -> Limit? {
     any entry in entries { entry.broken_at(division) == limit }
   }
 
+  prove every entry in entries { entry.free_weight() <= division.weight }
   var limits = i128(0), weight = i128(0)
   for at, entry in entries {
     invariant limits == entries[..at].sum(each => each.broken_amount(division))
@@ -129,6 +140,8 @@ fn limit_to_pin(entries: [Entry], division: Division) -> Limit? {
 }
 
 fn Entry.broken_limit(self, division: Division) -> Limit? {
+  proved require @free_weight() <= division.weight
+  claim never panics
   claim result == @broken_at(division)
 
   if @basis is not :by_weight { return none }
@@ -139,8 +152,11 @@ fn Entry.broken_limit(self, division: Division) -> Limit? {
 }
 
 fn pin_all_past(edit entries: [Entry], limit: Limit, division: Division, round: Int) {
+  proved require division.weight == free_weight(entries)
+  claim never panics
   claim are_pinned_from(entries, old entries, limit, division)
 
+  prove every entry in entries { entry.free_weight() <= division.weight }
   for edit entry in entries {
     if entry.broken_limit(division) != limit { continue }
     pin = Pin { round, offered: portion(division.amount, entry.weight, division.weight) }

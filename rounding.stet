@@ -14,6 +14,7 @@ pub fn round_to_steps(dues: [Due], total: Int, step: Int) -> List<Int> {
   require step >= 1
   proved require total >= 0 and add_up_to(dues, total, step)
 
+  claim never panics
   claim result.size == dues.size
   claim result.sum() == total - total % step
   claim every at, due in dues { due.exact.rounds_to(result[at], step) }
@@ -27,8 +28,9 @@ pub fn round_to_steps(dues: [Due], total: Int, step: Int) -> List<Int> {
 
   var amounts = dues.map(due => rounded_down(due.exact, step))
   spec floors = amounts
-  spare_steps = (total - amounts.sum()) / step
   proof remainders_cover_spare_steps(dues, floors, total, step)
+  prove every amount in amounts { amount >= 0 }
+  spare_steps = (total - amounts.sum()) / step
 
   var queue = List.filled_by(dues.size, at => at)
   prove queue == range_list(0, dues.size)
@@ -43,6 +45,9 @@ pub fn round_to_steps(dues: [Due], total: Int, step: Int) -> List<Int> {
       amounts[at] == floors[at] + if other < place { step } else { 0 }
     }
 
+    proof scaling_keeps_order(place, spare_steps, step)
+    prove 0 <= queue[place] < dues.size
+    prove every amount in amounts { 0 <= amount <= amounts.sum() }
     amounts[queue[place]] += step
   }
 

@@ -64,6 +64,8 @@ pub Split is Equal
 // Splits the total in proportion to the weights, as far as the floors and caps allow. Every share
 // is a multiple of the step, so a limit that isn't one counts as the nearest multiple inside it.
 pub fn split(total: Int, recipients: [Recipient], step: Int = 1) -> Split fails Problem {
+  claim never panics
+  claim terminates
   claim succeeds == request.is_acceptable(total, recipients, step)
   claim if fails Problem(problem) { problem.is_true_of(total, recipients, step) }
   claim if succeeds {

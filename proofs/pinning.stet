@@ -241,3 +241,14 @@ proof fn ends_settled(
   sum_same(entries, entry => entry.value_at(rate), entry => entry.offer_at(rate))
   offers_add_up(entries, rate)
 }
+
+proof fn pins_someone(before: [Entry], after: [Entry], limit: Limit, rate: Division) {
+  require are_pinned_from(after, before, limit, rate)
+  claim after.count(entry => entry.basis is :by_weight)
+      + before.count(entry => entry.broken_at(rate) == limit)
+    == before.count(entry => entry.basis is :by_weight)
+
+  if before.size > 0 {
+    pins_someone(before[..before.size - 1], after[..before.size - 1], limit, rate)
+  }
+}
