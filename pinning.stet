@@ -48,12 +48,13 @@ pub fn pin_to_limits(edit entries: [Entry], total: Int) -> List<Division> {
   // Every later round's rate is between these two.
   spec var lower = Division { amount: 0, weight: 1 }
   spec var upper = Division { amount: Int.max_value(), weight: 1 }
-  proof starts_bracketed(entries, total, lower, upper)
 
   var rounds = List<Division>()
   loop {
-    invariant have_same_terms(entries, old entries)
+    // This is why no pin has to be undone.
     invariant is_bracketed(entries, total, lower, upper)
+
+    // It still holds at the last round's rate, which sets the exact values.
     invariant lower.is_at_most(last_of(rounds)) and last_of(rounds).is_at_most(upper)
     decreases entries.count(entry => entry.basis is :by_weight)
 
@@ -67,9 +68,6 @@ pub fn pin_to_limits(edit entries: [Entry], total: Int) -> List<Division> {
     proof stays_bracketed(before, entries, total, lower, upper, division, limit)
     proof pins_someone(before, entries, limit, division)
     prove before.count(entry => entry.broken_at(division) == limit) > 0
-    prove 0
-      <= entries.count(entry => entry.basis is :by_weight)
-      < before.count(entry => entry.basis is :by_weight)
     spec lower = if limit == :cap { division } else { lower }
     spec upper = if limit == :floor { division } else { upper }
   }
@@ -118,7 +116,6 @@ fn limit_to_pin(entries: [Entry], division: Division) -> Limit? {
     any entry in entries { entry.broken_at(division) == limit }
   }
 
-  prove every entry in entries { entry.free_weight() <= division.weight }
   var limits = i128(0), weight = i128(0)
   for at, entry in entries {
     invariant limits == entries[..at].sum(each => each.broken_amount(division))
@@ -134,8 +131,6 @@ fn limit_to_pin(entries: [Entry], division: Division) -> Limit? {
   offered = i128(division.amount).mul_div(weight, division.weight, :ceiling)
     else panic("a part of the amount is no more than the amount")
   prove (offered - 1) * division.weight < division.amount * weight <= offered * division.weight
-  proof scaling_keeps_order(limits, offered, division.weight)
-  prove shortfall(entries, division) == limits * division.weight - division.amount * weight
   if limits >= offered { :floor } else { :cap }
 }
 
@@ -156,7 +151,6 @@ fn pin_all_past(edit entries: [Entry], limit: Limit, division: Division, round: 
   claim never panics
   claim are_pinned_from(entries, old entries, limit, division)
 
-  prove every entry in entries { entry.free_weight() <= division.weight }
   for edit entry in entries {
     if entry.broken_limit(division) != limit { continue }
     pin = Pin { round, offered: portion(division.amount, entry.weight, division.weight) }

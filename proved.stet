@@ -20,14 +20,9 @@ pub proof fn refuses_only_the_impossible(
   require every at, who in recipients { splits.allows(who, amounts[at], step) }
   claim request.is_acceptable(total, recipients, step)
 
-  prove every amount in amounts { 0 <= amount <= total }
   prove every at, who in recipients {
     who.is_valid(step) and who.lowest(step) <= amounts[at] <= who.highest(step)
-  } by {
-    splits.allowed_is_within_limits(who, amounts[at], step)
   }
-
-  prove request.need(recipients, step) <= amounts.sum() <= request.room(recipients, step)
 }
 
 // Reordering the recipients changes neither whether they're refused, nor anyone's amount.

@@ -22,18 +22,11 @@ proof fn higher_rate_gives_no_less(who: Recipient, low: Division, high: Division
   claim splits.fair_value(who, low, step) * high.weight
     <= splits.fair_value(who, high, step) * low.weight
 
-  scaling_keeps_order(low.amount * high.weight, high.amount * low.weight, who.weight)
   scaling_moves_inside(
     who.lowest(step) * low.weight,
     low.amount * who.weight,
     who.highest(step) * low.weight,
     high.weight,
-  )
-  scaling_moves_inside(
-    who.lowest(step) * high.weight,
-    high.amount * who.weight,
-    who.highest(step) * high.weight,
-    low.weight,
   )
 }
 
@@ -113,14 +106,11 @@ proof fn exact_values_agree(a: Split, b: Split) {
   }
 
   recipients = splits.recipients_of(a.shares)
-  reordered = splits.recipients_of(b.shares)
   step = a.step
   first = pinning.last_of(a.rounds)
   second = pinning.last_of(b.rounds)
   amount = min(a.total, request.room(recipients, step))
 
-  permutation_sum(recipients, reordered, who => who.highest(step))
-  permutation_sum(recipients, reordered, who => splits.fair_value(who, second, step))
   sum_same(
     a.shares,
     share => share.exact.scaled(),
@@ -136,8 +126,6 @@ proof fn exact_values_agree(a: Split, b: Split) {
   } else {
     rates_agree(recipients, second, first, amount, step)
   }
-
-  prove every at, x in a.shares { recipients[at] == x.recipient }
 }
 
 proof fn same_value_has_same_parts(x: Share, y: Share, step: Int) {
@@ -145,13 +133,6 @@ proof fn same_value_has_same_parts(x: Share, y: Share, step: Int) {
   claim x.exact.whole == y.exact.whole
   claim x.exact.remainder(step) * y.exact.denominator
     == y.exact.remainder(step) * x.exact.denominator
-
-  scaling_keeps_order(x.exact.whole, y.exact.whole, x.exact.denominator * y.exact.denominator)
-  scaling_keeps_order(x.exact.numerator, x.exact.denominator, y.exact.denominator)
-  scaling_keeps_order(y.exact.numerator, y.exact.denominator, x.exact.denominator)
-  scaling_keeps_order(0, x.exact.numerator, y.exact.denominator)
-  scaling_keeps_order(0, y.exact.numerator, x.exact.denominator)
-  prove x.exact.whole == y.exact.whole
 }
 
 proof fn rounds_down_or_up(share: Share, step: Int) {
@@ -160,9 +141,6 @@ proof fn rounds_down_or_up(share: Share, step: Int) {
     == share.exact.whole / step * step + if share.has_extra_step() { step } else { 0 }
 
   scaling_keeps_order(share.amount - step, share.exact.whole + 1, share.exact.denominator)
-  scaling_keeps_order(share.exact.whole, share.amount + step, share.exact.denominator)
-  prove share.amount - step <= share.exact.whole < share.amount + step
-  scaling_keeps_order(share.amount / step, share.exact.whole / step, step)
   scaling_keeps_order(share.amount / step - 1, share.exact.whole / step, step)
 }
 
@@ -208,10 +186,6 @@ proof fn amounts_are_found(shares: [Share]) {
   claim every share in shares { amount_for(shares, share.recipient) == share.amount }
   claim splits.recipients_of(shares).sum(who => amount_for(shares, who))
     == shares.sum(share => share.amount)
-
-  prove every share in shares { amount_for(shares, share.recipient) == share.amount }
-
-  sum_same(shares, share => amount_for(shares, share.recipient), share => share.amount)
 }
 
 proof fn nobody_gets_less(a: Split, b: Split, x: Share, other_x: Share, who: Recipient) {
@@ -247,13 +221,11 @@ proof fn nobody_gets_more(a: Split, b: Split, x: Share, other_x: Share) {
 
     amounts_are_found(a.shares)
     amounts_are_found(b.shares)
-    permutation_sum(recipients, splits.recipients_of(b.shares), who => amount_for(b.shares, who))
     equal_sums_have_equal_terms(
       recipients,
       who => amount_for(b.shares, who),
       who => amount_for(a.shares, who),
     )
-    prove recipients.has(x.recipient)
   }
 }
 
@@ -268,7 +240,6 @@ proof fn only_one_split_fits(a: Split, b: Split) {
     }
   } by {
     prove splits.recipients_of(b.shares).has(x.recipient)
-    prove x.recipient == y.recipient
     nobody_gets_more(a, b, x, y)
     nobody_gets_more(b, a, y, x)
   }

@@ -81,16 +81,6 @@ spec fn is_bracketed(entries: [Entry], total: Int, lower: Division, upper: Divis
     and entries.sum(entry => entry.ignoring_cap(lower)) <= total * lower.weight
 }
 
-proof fn starts_bracketed(entries: [Entry], total: Int, lower: Division, upper: Division) {
-  require every entry in entries { entry.basis is :by_weight | :no_weight }
-  require entries.sum(entry => entry.low) <= total <= entries.sum(entry => entry.high)
-  require lower.amount == 0, lower.weight == 1, upper.amount == Int.max_value(), upper.weight == 1
-  claim is_bracketed(entries, total, lower, upper)
-
-  sum_same(entries, entry => entry.ignoring_floor(upper), entry => entry.high)
-  sum_same(entries, entry => entry.ignoring_cap(lower), entry => entry.low)
-}
-
 // What the entries would take at a rate, if only the pinned limits counted.
 spec fn Entry.offer_at(self, rate: Division) -> Int {
   @pinned_amount() * rate.weight + rate.amount * @free_weight()
@@ -128,12 +118,6 @@ proof fn limits_stay_broken(entry: Entry, a: Division, b: Division) {
   claim if a.amount * entry.weight > entry.high * a.weight {
     b.amount * entry.weight > entry.high * b.weight
   }
-
-  scaling_keeps_order(a.amount * b.weight, b.amount * a.weight, entry.weight)
-  scaling_keeps_order(b.amount * entry.weight, entry.low * b.weight, a.weight)
-  scaling_keeps_order(a.amount * entry.weight, entry.low * a.weight, b.weight)
-  scaling_keeps_order(a.amount * entry.weight, entry.high * a.weight, b.weight)
-  scaling_keeps_order(b.amount * entry.weight, entry.high * b.weight, a.weight)
 }
 
 // The side that's broken by more has someone on it.
@@ -206,12 +190,6 @@ proof fn stays_bracketed(
 
   offers_add_up(before, rate)
   pinning_shifts_sums(before, after, limit, rate, if limit == :floor { lower } else { upper })
-  prove every entry in before {
-    entry.stays_pinned(lower, rate) and entry.stays_pinned(rate, upper)
-  } by {
-    limits_stay_broken(entry, lower, rate)
-    limits_stay_broken(entry, rate, upper)
-  }
 }
 
 proof fn ends_settled(
@@ -229,16 +207,10 @@ proof fn ends_settled(
   claim entries.sum(entry => entry.value_at(rate)) == total * rate.weight
 
   next_rate_is_between(entries, total, lower, upper)
-  prove every entry in entries { entry.free_weight() <= free_weight(entries) }
   prove every entry in entries {
     entry.is_settled(rate) and entry.value_at(rate) == entry.offer_at(rate)
-  } by {
-    limits_stay_broken(entry, lower, rate)
-    limits_stay_broken(entry, rate, upper)
-    scaling_keeps_order(entry.low, entry.high, rate.weight)
   }
 
-  sum_same(entries, entry => entry.value_at(rate), entry => entry.offer_at(rate))
   offers_add_up(entries, rate)
 }
 

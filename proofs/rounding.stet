@@ -13,17 +13,6 @@ spec fn remainder_at(dues: [Due], at: Int, step: Int) -> Int {
   if 0 <= at < dues.size { dues[at].exact.remainder(step) } else { 0 }
 }
 
-proof fn rounding_either_way(exact: Fraction, step: Int) {
-  require step >= 1
-
-  spec down = exact.whole - exact.whole % step
-
-  claim 0 <= exact.remainder(step) < step * exact.denominator
-  claim exact.scaled() == down * exact.denominator + exact.remainder(step)
-  claim exact.rounds_to(down, step)
-  claim if exact.remainder(step) > 0 { exact.rounds_to(down + step, step) }
-}
-
 spec fn are_rounded_down(floors: [Int], dues: [Due], step: Int) -> Bool {
   step >= 1
     and floors.size == dues.size
@@ -41,7 +30,6 @@ proof fn floors_and_remainders_add_up(dues: [Due], floors: [Int], step: Int, den
   if dues.size > 0 {
     last = dues.size - 1
     floors_and_remainders_add_up(dues[..last], floors[..last], step, denominator)
-    rounding_either_way(dues[last].exact, step)
   }
 }
 
@@ -55,7 +43,6 @@ proof fn remainders_cover_spare_steps(dues: [Due], floors: [Int], total: Int, st
   claim dues.sum(due => due.exact.remainder(step)) >= spare_steps * step * denominator_of(dues)
 
   floors_and_remainders_add_up(dues, floors, step, denominator_of(dues))
-  scaling_keeps_order(floors.sum(), total, denominator_of(dues))
 }
 
 proof fn lists_each_index_once(queue: [Int], size: Int) {
@@ -63,10 +50,6 @@ proof fn lists_each_index_once(queue: [Int], size: Int) {
   claim queue.size == size and every at in queue { 0 <= at < size }
   claim every at in 0..size { queue.has(at) }
   claim queue.all_distinct(at => at)
-
-  permutation_has_same_items(queue, range_list(0, size))
-  permutation_distinct(queue, range_list(0, size), at => at)
-  prove every at in 0..size { range_list(0, size)[at] == at }
 }
 
 proof fn winners_have_remainders(queue: [Int], dues: [Due], step: Int, winners: Int) {
@@ -79,13 +62,9 @@ proof fn winners_have_remainders(queue: [Int], dues: [Due], step: Int, winners: 
   one_step = step * denominator_of(dues)
   permutation_sum(queue, range_list(0, dues.size), at => remainder_at(dues, at, step))
   prove queue.sum(at => remainder_at(dues, at, step)) == dues.sum(due => due.exact.remainder(step))
-  prove every at in queue { 0 <= remainder_at(dues, at, step) <= one_step } by {
-    rounding_either_way(dues[at].exact, step)
-  }
 
   sum_bounds(queue, at => remainder_at(dues, at, step), 0, one_step)
   scaling_keeps_order(winners, queue.size, one_step)
-  prove winners <= queue.size
 
   // If one had no remainder, nor would any after it, and those before it are too few.
   prove every place in 0..winners { remainder_at(dues, queue[place], step) > 0 } by {

@@ -14,8 +14,6 @@ proof fn multiples_are_a_step_apart(a: Int, b: Int, step: Int) {
   require step >= 1, a % step == 0, b % step == 0
   claim if a < b { a + step <= b }
   claim (a + b) % step == 0
-
-  scaling_keeps_order(a / step, b / step, step)
 }
 
 // The room is a multiple of the step, unless someone with no cap makes it as large as any total.
@@ -25,9 +23,6 @@ proof fn room_holds_whole_steps(recipients: [Recipient], total: Int, step: Int) 
   claim total - total % step <= request.room(recipients, step)
 
   room_is_whole_steps(recipients, step)
-  if request.room(recipients, step) < total {
-    multiples_are_a_step_apart(request.room(recipients, step), total - total % step, step)
-  }
 }
 
 proof fn room_is_whole_steps(recipients: [Recipient], step: Int) {
@@ -40,9 +35,6 @@ proof fn room_is_whole_steps(recipients: [Recipient], step: Int) {
   if recipients.last() is some(last) {
     others = recipients[..recipients.size - 1]
     room_is_whole_steps(others, step)
-    if request.room(others, step) % step == 0 and last.highest(step) % step == 0 {
-      multiples_are_a_step_apart(request.room(others, step), last.highest(step), step)
-    }
   }
 }
 
@@ -56,19 +48,7 @@ proof fn rounding_keeps_limits(share: Share, rate: Division, step: Int) {
   scaling_keeps_order(who.lowest(step), share.amount + step, rate.weight)
   multiples_are_a_step_apart(share.amount, who.lowest(step), step)
   if who.weight == 0 or who.cap is not none {
-    multiples_are_a_step_apart(who.highest(step), who.lowest(step), step)
     scaling_keeps_order(who.lowest(step), who.highest(step), rate.weight)
     scaling_keeps_order(share.amount - step, who.highest(step), rate.weight)
-    multiples_are_a_step_apart(who.highest(step), share.amount, step)
-  }
-}
-
-pub proof fn allowed_is_within_limits(who: Recipient, amount: Int, step: Int) {
-  require who.weight >= 0, who.floor >= 0, allows(who, amount, step), amount <= Int.max_value()
-  claim who.is_valid(step) and who.lowest(step) <= amount <= who.highest(step)
-
-  multiples_are_a_step_apart(amount, who.lowest(step), step)
-  if who.weight == 0 or who.cap is not none {
-    multiples_are_a_step_apart(who.highest(step), amount, step)
   }
 }
