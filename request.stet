@@ -31,7 +31,8 @@ pub Problem is Shown {
         "\"{who.key}\" has {who.limits_text()}, with no multiple of {step} between them"
       :floors_too_high(needed, total, step) =>
         "the floors need {needed}{in_steps(step)}, but the total is only {total}"
-      :caps_too_low(room, total, step) => "the recipients can take only {room} of {total}{in_steps(step)}, as each has a cap or no weight"
+      :caps_too_low(room, total, step) => "the recipients can take only {room} of {total}"
+        + "{in_steps(step)}, as each has a cap or no weight"
       :no_weight(unplaced) => "no recipient has any weight, so nobody can take the last {unplaced}"
     }
   }
