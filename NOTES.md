@@ -31,4 +31,6 @@
   left after the floors.
 - If a request has several faults, the one reported is the first of: the total, the step, a repeated
   key, a recipient's own numbers, the floors together, the caps together. Among recipients it's the
-  one with the earliest key, so the order of the list doesn't change a refusal either.
+  one with the earliest key, so the order of the list doesn't change a refusal either. Of one
+  recipient's faults it's the first of: its weight, its floor, a floor above its cap, no multiple of
+  the step between them.

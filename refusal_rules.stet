@@ -71,3 +71,46 @@ pub spec fn Problem.is_true_of(self, total: Int, recipients: [Recipient], step: 
       and unplaced >= step
   }
 }
+
+// Whether the request has no fault that should be reported ahead of this problem.
+pub spec fn Problem.comes_first(self, total: Int, recipients: [Recipient], step: Int) -> Bool {
+  match self {
+    :negative_total(_) => true
+    :step_below_one(_) => total >= 0
+    :repeated_key(key) => total >= 0 and step >= 1 and no_earlier_key_repeats(key, recipients)
+    :negative_weight(who) => nothing_is_wrong_before(who, total, recipients, step)
+    :negative_floor(who) =>
+      nothing_is_wrong_before(who, total, recipients, step) and who.weight >= 0
+    :floor_above_cap(who) =>
+      nothing_is_wrong_before(who, total, recipients, step) and who.weight >= 0 and who.floor >= 0
+    :no_step_within_limits(who, _) => nothing_is_wrong_before(who, total, recipients, step)
+      and who.weight >= 0
+      and 0 <= who.floor <= (who.cap else who.floor)
+    :floors_too_high(_, _, _) => is_valid(total, recipients, step)
+    :no_weight(_) => is_valid(total, recipients, step) and need(recipients, step) <= total
+    :caps_too_low(_, _, _) => is_valid(total, recipients, step)
+      and need(recipients, step) <= total
+      and recipients.any(who => who.weight > 0)
+  }
+}
+
+pub spec fn no_earlier_key_repeats(key: Text, recipients: [Recipient]) -> Bool {
+  every other in recipients {
+    if other.key < key { recipients.count(who => who.key == other.key) <= 1 }
+  }
+}
+
+// Whether the total, the step, the keys and everyone with an earlier key are all in order.
+pub spec fn nothing_is_wrong_before(
+  who: Recipient,
+  total: Int,
+  recipients: [Recipient],
+  step: Int,
+) -> Bool {
+  total >= 0
+    and step >= 1
+    and recipients.all_distinct(each => each.key)
+    and every other in recipients {
+      if other.key < who.key { other.is_valid(step) }
+    }
+}

@@ -52,6 +52,7 @@ fn Recipient.limits_text(self) -> Text {
 pub fn check(total: Int, recipients: [Recipient], step: Int) fails Problem {
   claim succeeds == is_valid(total, recipients, step)
   claim if fails Problem(problem) { problem.is_true_of(total, recipients, step) }
+  claim if fails Problem(problem) { problem.comes_first(total, recipients, step) }
 
   if total < 0 { fail :negative_total(total) }
   if step < 1 { fail :step_below_one(step) }
@@ -66,6 +67,7 @@ pub fn check(total: Int, recipients: [Recipient], step: Int) fails Problem {
 fn earliest_repeated_key(recipients: [Recipient]) -> Text? {
   claim (result is none) == recipients.all_distinct(who => who.key)
   claim if result is some(key) { recipients.count(who => who.key == key) > 1 }
+  claim if result is some(key) { no_earlier_key_repeats(key, recipients) }
 
   var seen = Set<Text>(), repeated = List<Text>()
   for at, who in recipients {
@@ -74,7 +76,9 @@ fn earliest_repeated_key(recipients: [Recipient]) -> Text? {
     }
 
     invariant repeated.is_empty() == recipients[..at].all_distinct(each => each.key)
-    invariant every key in repeated { recipients[..at].count(each => each.key == key) > 1 }
+    invariant every key: Text {
+      repeated.has(key) == (recipients[..at].count(each => each.key == key) > 1)
+    }
 
     if not seen.add(who.key) { repeated.push(who.key) }
   }
@@ -102,6 +106,7 @@ pub fn amount_to_divide(total: Int, recipients: [Recipient], step: Int) -> Int f
   claim succeeds == can_be_met(total, recipients, step)
   claim if succeeds { result == min(total, room(recipients, step)) }
   claim if fails Problem(problem) { problem.is_true_of(total, recipients, step) }
+  claim if fails Problem(problem) { problem.comes_first(total, recipients, step) }
 
   needed = recipients.sum(who => who.least(step))
   if needed > total { fail :floors_too_high(needed, total, step) }

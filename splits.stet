@@ -68,6 +68,7 @@ pub fn split(total: Int, recipients: [Recipient], step: Int = 1) -> Split fails 
   claim terminates
   claim succeeds == request.is_acceptable(total, recipients, step)
   claim if fails Problem(problem) { problem.is_true_of(total, recipients, step) }
+  claim if fails Problem(problem) { problem.comes_first(total, recipients, step) }
   claim if succeeds {
     result.total == total and result.step == step and recipients_of(result.shares) == recipients
   }
