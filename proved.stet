@@ -1,11 +1,11 @@
 // Laws about `split` that one call can't show. This file is only here for its proofs. `split`
 // claims that it succeeds exactly when `is_acceptable` is true.
 
-part proofs/order
+part proofs/order, proofs/refusals
 
 import ./pinning
 import ./request
-import ./splits { Division, Recipient, Share, Split }
+import ./splits { Division, Problem, Recipient, Share, Split }
 
 // If any amounts at all would satisfy a well-formed request, it isn't refused.
 pub proof fn refuses_only_the_impossible(
@@ -45,6 +45,26 @@ pub proof fn order_is_ignored(
   if splits.split(total, recipients, step) returns a
       and splits.split(total, reordered, step) returns b {
     only_one_split_fits(a, b)
+  }
+}
+
+// Nor does it change which problem is reported.
+pub proof fn order_changes_no_refusal(
+  total: Int,
+  recipients: [Recipient],
+  reordered: [Recipient],
+  step: Int,
+) {
+  require is_permutation(recipients, reordered)
+  claim if splits.split(total, recipients, step) fails Problem(a)
+      and splits.split(total, reordered, step) fails Problem(b) {
+    a == b
+  }
+
+  if splits.split(total, recipients, step) fails Problem(a)
+      and splits.split(total, reordered, step) fails Problem(b) {
+    still_comes_first(b, total, reordered, recipients, step)
+    only_one_problem_comes_first(a, b, total, recipients, step)
   }
 }
 
