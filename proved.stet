@@ -25,6 +25,17 @@ pub proof fn refuses_only_the_impossible(
   }
 }
 
+// A caller who looks a recipient up, by its place or by its key, finds that recipient's own share.
+pub proof fn lookups_find_the_share(total: Int, recipients: [Recipient], step: Int, at: Int) {
+  require 0 <= at < recipients.size
+  claim if splits.split(total, recipients, step) returns split {
+    split.share_of(recipients[at].key) is some(share)
+      and share.recipient == recipients[at]
+      and share.amount == split.amounts()[at]
+      and splits.allows(recipients[at], split.amounts()[at], step)
+  }
+}
+
 // Reordering the recipients changes neither whether they're refused, nor anyone's amount.
 pub proof fn order_is_ignored(
   total: Int,

@@ -37,6 +37,8 @@ pub type Split {
   pub readonly leftover: Int,
   pub readonly rounds: List<Division>,
 } where step >= 1
+  // A key names one share.
+  claim @shares.all_distinct(share => share.recipient.key)
   // No unit is lost or made up.
   claim @shares.sum(share => share.amount) + @leftover == @total
   claim @leftover == @total % @step and 0 <= @leftover < @step
@@ -147,12 +149,26 @@ fn rounded_shares(
 }
 
 // The amounts alone, in the order that the recipients were given.
-pub fn Split.amounts(self) -> List<Int> { @shares.map(share => share.amount) }
+pub fn Split.amounts(self) -> List<Int> {
+  claim result.size == @shares.size and every at, share in @shares { result[at] == share.amount }
+  claim result.sum() + @leftover == @total
+
+  @shares.map(share => share.amount)
+}
 
 // Finds a share by looking through them all. To visit every one, loop over `shares`.
 pub fn Split.share_of(self, key: Str) -> read Share? {
+  claim (result is none) == every share in @shares { share.recipient.key != key }
+  claim every share in @shares {
+    if share.recipient.key == key { result is some(found) and found == share }
+  }
+
   @shares.first_where(share => share.recipient.key == key)
 }
 
 // Whether the share was rounded up, by getting one of the leftover steps.
-pub fn Share.has_extra_step(self) -> Bool { @amount > @exact.whole }
+pub fn Share.has_extra_step(self) -> Bool {
+  claim result == (@amount * @exact.denominator > @exact.scaled())
+
+  @amount > @exact.whole
+}

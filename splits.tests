@@ -11,6 +11,13 @@ test "a dollar split three ways loses no cent" {
   expect bill.share_of("ann")?.amount == 34 and bill.share_of("di") is none
 }
 
+test "a share is found only by its whole key, as it's spelled" {
+  bill = split(10, [who("anna", 1), who("Ann", 2), who("ann", 3), who("", 4), who("an ", 0)])
+  expect ["anna", "Ann", "ann", "", "an "].map(key => bill.share_of(key)?.amount else -1)
+    == [1, 2, 3, 4, 0]
+  expect bill.share_of("an") is none and bill.share_of("annas") is none
+}
+
 test "those at a limit are pinned, and the others share the rest" {
   pay = split(1000, [who("ann", 5, cap: 300), who("bo", 3), who("cy", 2), who("di", 1, floor: 149)])
   expect pay.amounts() == [300, 331, 220, 149]
