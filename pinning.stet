@@ -1,7 +1,7 @@
 // Finds each recipient's exact value, by pinning those who break a limit and dividing the rest
 // again.
 
-part proofs/pinning
+part round_rules, proofs/pinning, proofs/rounds
 
 import ./fraction { Fraction, portion }
 
@@ -44,6 +44,7 @@ pub fn pin_to_limits(edit entries: [Entry], total: Int) -> List<Division> {
   claim have_same_terms(entries, old entries)
   claim every entry in entries { entry.is_settled(last) }
   claim entries.sum(entry => entry.value_at(last)) == total * last.weight
+  claim are_rounds_of(result, participants_of(entries), total)
 
   // Every later round's rate is between these two.
   spec var lower = Division { amount: 0, weight: 1 }
@@ -56,12 +57,18 @@ pub fn pin_to_limits(edit entries: [Entry], total: Int) -> List<Division> {
 
     // It still holds at the last round's rate, which sets the exact values.
     invariant lower.is_at_most(last_of(rounds)) and last_of(rounds).is_at_most(upper)
+    invariant have_led_to(rounds, entries, total)
+    invariant rounds.is_empty() or free_weight(entries) > 0
     decreases entries.count(entry => entry.basis is :by_weight)
 
     proof next_rate_is_between(entries, total, lower, upper)
     division = next_division(entries, total) else break
+    spec earlier = rounds
     rounds.push(division)
-    limit = limit_to_pin(entries, division) else break
+    limit = limit_to_pin(entries, division) else {
+      proof records_last_round(earlier, division, entries, total)
+      break
+    }
 
     spec before = entries
     pin_all_past(edit entries, limit, division, rounds.size - 1)
@@ -70,6 +77,8 @@ pub fn pin_to_limits(edit entries: [Entry], total: Int) -> List<Division> {
     prove before.count(entry => entry.broken_at(division) == limit) > 0
     spec lower = if limit == :cap { division } else { lower }
     spec upper = if limit == :floor { division } else { upper }
+    proof records_round(earlier, division, before, entries, limit, total)
+    proof leaves_someone_free(before, entries, total, lower, upper, division, limit)
   }
 
   proof ends_settled(entries, total, lower, upper, last_of(rounds))
@@ -150,6 +159,7 @@ fn pin_all_past(edit entries: [Entry], limit: Limit, division: Division, round: 
   proved require division.weight == free_weight(entries)
   claim never panics
   claim are_pinned_from(entries, old entries, limit, division)
+  claim new_pins_are_from(entries, old entries, round, division)
 
   for edit entry in entries {
     if entry.broken_limit(division) != limit { continue }

@@ -4,6 +4,19 @@ part of splits
 
 pub spec fn recipients_of(shares: [Share]) -> [Recipient] { shares.map(share => share.recipient) }
 
+internal spec fn Share.participant(self, step: Int) -> pinning.Participant {
+  pinning.Participant {
+    weight: @recipient.weight,
+    low: @recipient.lowest(step),
+    high: @recipient.highest(step),
+    basis: @basis,
+  }
+}
+
+internal spec fn participants_of(shares: [Share], step: Int) -> [pinning.Participant] {
+  shares.map(share => share.participant(step))
+}
+
 // Whether the recipient may be given this amount. With no weight, it gets no step beyond its floor.
 pub spec fn allows(who: Recipient, amount: Int, step: Int) -> Bool {
   step >= 1

@@ -50,6 +50,12 @@ pub type Split {
   // They add up to the total, or else to all that there's room for.
   claim @shares.sum(share => share.exact.scaled())
     == min(@total, request.room(recipients_of(@shares), @step)) * pinning.last_of(@rounds).weight
+  // The rounds and the pins are a true record of how that rate was found.
+  claim pinning.are_rounds_of(
+    @rounds,
+    participants_of(@shares, @step),
+    min(@total, request.room(recipients_of(@shares), @step)),
+  )
   // Every share is less than a step from its exact value.
   claim every share in @shares { share.exact.rounds_to(share.amount, @step) }
   // Nobody who's rounded down has a better right to a leftover step than someone who got one.
@@ -111,6 +117,7 @@ fn rounded_shares(
   proved require entries.sum(entry => entry.value_at(last)) == amount * last.weight
 
   claim recipients_of(result) == recipients
+  claim participants_of(result, step) == pinning.participants_of(entries)
   claim result.sum(share => share.amount) == total - total % step
   claim every share in result { allows(share.recipient, share.amount, step) }
   claim every share in result { share.follows(last, step) }
