@@ -1,7 +1,7 @@
 // Laws about `split` that one call can't show. This file is only here for its proofs. `split`
 // claims that it succeeds exactly when `is_acceptable` is true.
 
-part proofs/order, proofs/refusals
+part proofs/order, proofs/refusals, proofs/round_order
 
 import ./pinning
 import ./request
@@ -59,6 +59,25 @@ pub proof fn order_is_ignored(
   }
 }
 
+// Nor does it change the rounds, or any part of a share: its exact value, its basis or its pin.
+pub proof fn order_changes_no_derivation(
+  total: Int,
+  recipients: [Recipient],
+  reordered: [Recipient],
+  step: Int,
+) {
+  require is_permutation(recipients, reordered)
+  claim if splits.split(total, recipients, step) returns a
+      and splits.split(total, reordered, step) returns b {
+    a.leftover == b.leftover and a.rounds == b.rounds and have_the_same_shares(a, b)
+  }
+
+  if splits.split(total, recipients, step) returns a
+      and splits.split(total, reordered, step) returns b {
+    only_one_record_fits(a, b)
+  }
+}
+
 // Nor does it change which problem is reported.
 pub proof fn order_changes_no_refusal(
   total: Int,
@@ -83,6 +102,14 @@ spec fn pay_the_same(a: Split, b: Split) -> Bool {
   every x in a.shares {
     every y in b.shares {
       if x.recipient.key == y.recipient.key { x.amount == y.amount }
+    }
+  }
+}
+
+spec fn have_the_same_shares(a: Split, b: Split) -> Bool {
+  every x in a.shares {
+    every y in b.shares {
+      if x.recipient.key == y.recipient.key { x == y }
     }
   }
 }

@@ -173,19 +173,22 @@ proof fn no_step_changes_hands(x: Share, other_x: Share, y: Share, other_y: Shar
   )
 }
 
-spec fn amount_for(shares: [Share], who: Recipient) -> Int {
+spec fn value_for(shares: [Share], who: Recipient, f: fn(Share) -> Int) -> Int {
   if shares.find_where(share => share.recipient.key == who.key) is some(at) {
-    shares[at].amount
+    f(shares[at])
   } else {
     0
   }
 }
 
-proof fn amounts_are_found(shares: [Share]) {
+proof fn values_are_found(shares: [Share], f: fn(Share) -> Int) {
   require shares.all_distinct(share => share.recipient.key)
-  claim every share in shares { amount_for(shares, share.recipient) == share.amount }
-  claim splits.recipients_of(shares).sum(who => amount_for(shares, who))
-    == shares.sum(share => share.amount)
+  claim every share in shares { value_for(shares, share.recipient, f) == f(share) }
+  claim splits.recipients_of(shares).sum(who => value_for(shares, who, f)) == shares.sum(f)
+}
+
+spec fn amount_for(shares: [Share], who: Recipient) -> Int {
+  value_for(shares, who, share => share.amount)
 }
 
 proof fn nobody_gets_less(a: Split, b: Split, x: Share, other_x: Share, who: Recipient) {
@@ -198,8 +201,8 @@ proof fn nobody_gets_less(a: Split, b: Split, x: Share, other_x: Share, who: Rec
   claim amount_for(b.shares, who) <= amount_for(a.shares, who)
 
   exact_values_agree(a, b)
-  amounts_are_found(a.shares)
-  amounts_are_found(b.shares)
+  values_are_found(a.shares, share => share.amount)
+  values_are_found(b.shares, share => share.amount)
   permutation_has_same_items(splits.recipients_of(a.shares), splits.recipients_of(b.shares))
   if a.shares.first_where(share => share.recipient == who) is some(y)
       and b.shares.first_where(share => share.recipient == who) is some(other_y)
@@ -219,8 +222,8 @@ proof fn nobody_gets_more(a: Split, b: Split, x: Share, other_x: Share) {
       nobody_gets_less(a, b, x, other_x, who)
     }
 
-    amounts_are_found(a.shares)
-    amounts_are_found(b.shares)
+    values_are_found(a.shares, share => share.amount)
+    values_are_found(b.shares, share => share.amount)
     equal_sums_have_equal_terms(
       recipients,
       who => amount_for(b.shares, who),
