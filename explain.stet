@@ -6,12 +6,16 @@ part of splits
 pub fn Split.explain(self) -> Text {
   var lines: List<Text> = ["Splitting {@total}{request.in_steps(@step)}."]
   if @rounds.first() is some(first) {
+    prove every share in @shares { share.amount >= 0 }
+    prove 0
+      <= @shares.sum(share => if share.basis is :no_weight { share.amount } else { 0 })
+      <= @total
     weightless = @shares.sum(share => if share.basis is :no_weight { share.amount } else { 0 })
     if weightless > 0 {
       lines.push("The floors of those with no weight take {weightless}.")
     }
 
-    if first.amount + weightless < @total {
+    if first.amount < @total - weightless {
       lines.push("The caps have no room for the last {@leftover}.")
     }
   }
@@ -34,6 +38,9 @@ pub fn Split.derivations(self) -> List<Text> {
 }
 
 fn Split.reason_for(self, share: Share) -> Text {
+  proved require @shares.has(share)
+
+  proof pins_are_real(self, share)
   who = share.recipient
   match share.basis {
     :by_weight => "{@offer_text(@rounds.size - 1, who, share.exact)}{@rounding_text(share)}"
@@ -47,7 +54,9 @@ fn Split.reason_for(self, share: Share) -> Text {
 }
 
 fn Split.offer_text(self, round: Int, who: Recipient, offered: Fraction) -> Text {
-  division = @rounds.get(round) else panic("a share names a round that took place")
+  proved require 0 <= round < @rounds.size
+
+  division = @rounds[round]
   "round {round + 1} offers {division.amount} × {who.weight}/{division.weight} = {offered}"
 }
 
@@ -67,6 +76,8 @@ fn floor_text(share: Share) -> Text {
 }
 
 fn cap_text(share: Share) -> Text {
-  cap = share.recipient.cap else panic("only a recipient with a cap is pinned at one")
+  proved require share.recipient.cap is not none
+
+  cap = share.recipient.cap else never
   "its cap of {cap}{if cap == share.amount { "" } else { ", lowered to a whole step" }}"
 }

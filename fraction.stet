@@ -47,8 +47,14 @@ pub fn portion(amount: Int, weight: Int, total_weight: i128) -> Fraction {
 // The greatest common divisor. The one in std only takes Ints.
 fn common_divisor(a: i128, b: i128) -> i128 {
   require a > 0, b >= 0
+  claim result > 0
 
   var divisor = a, rest = b
-  while rest > 0 { (divisor, rest) = (rest, divisor % rest) }
+  while rest > 0 {
+    decreases rest
+
+    (divisor, rest) = (rest, divisor % rest)
+  }
+
   divisor
 }

@@ -137,8 +137,7 @@ fn limit_to_pin(entries: [Entry], division: Division) -> Limit? {
 
   proof broken_sides(entries, division)
   if weight == 0 { return none }
-  offered = i128(division.amount).mul_div(weight, division.weight, :ceiling)
-    else panic("a part of the amount is no more than the amount")
+  offered = i128(division.amount).mul_div(weight, division.weight, :ceiling) else never
   prove (offered - 1) * division.weight < division.amount * weight <= offered * division.weight
   if limits >= offered { :floor } else { :cap }
 }

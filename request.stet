@@ -103,6 +103,7 @@ fn Recipient.fault(self, step: Int) -> Problem? {
 pub fn amount_to_divide(total: Int, recipients: [Recipient], step: Int) -> Int fails Problem {
   require total >= 0, step >= 1
   proved require is_valid(total, recipients, step)
+  claim never panics
   claim succeeds == can_be_met(total, recipients, step)
   claim if succeeds { result == min(total, room(recipients, step)) }
   claim if fails Problem(problem) { problem.is_true_of(total, recipients, step) }

@@ -9,7 +9,10 @@
 
 pub module
 
-part explain, share_rules, proofs/splits
+must not panic
+must terminate
+
+part explain, share_rules, proofs/splits, proofs/explain
 
 import ./fraction
 import ./pinning { Entry }
@@ -37,8 +40,9 @@ pub type Split {
   pub readonly leftover: Int,
   pub readonly rounds: List<Division>,
 } where step >= 1
-  // A key names one share.
+  // A key names one share, and every recipient's own numbers make sense.
   claim @shares.all_distinct(share => share.recipient.key)
+  claim every share in @shares { share.recipient.is_valid(@step) }
   // No unit is lost or made up.
   claim @shares.sum(share => share.amount) + @leftover == @total
   claim @leftover == @total % @step and 0 <= @leftover < @step

@@ -224,6 +224,10 @@ proof fn nobody_gets_more(a: Split, b: Split, x: Share, other_x: Share) {
 
     values_are_found(a.shares, share => share.amount)
     values_are_found(b.shares, share => share.amount)
+    permutation_sum(recipients, splits.recipients_of(b.shares), who => amount_for(b.shares, who))
+    prove recipients.sum(who => amount_for(a.shares, who)) == a.total - a.leftover
+    prove splits.recipients_of(b.shares).sum(who => amount_for(b.shares, who))
+      == b.total - b.leftover
     equal_sums_have_equal_terms(
       recipients,
       who => amount_for(b.shares, who),
