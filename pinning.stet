@@ -44,14 +44,16 @@ pub fn pin_to_limits(edit entries: [Entry], total: Int) -> List<Division> {
   claim have_same_terms(entries, old entries)
   claim every entry in entries { entry.is_settled(last) }
   claim entries.sum(entry => entry.value_at(last)) == total * last.weight
+  claim result.size <= entries.size
   claim are_rounds_of(result, participants_of(entries), total)
 
   // Every later round's rate is between these two.
   spec var lower = Division { amount: 0, weight: 1 }
   spec var upper = Division { amount: Int.max_value(), weight: 1 }
 
+  // Each round but the last pins someone, so there are never more rounds than entries.
   var rounds = List<Division>()
-  loop {
+  for round in 0..entries.size {
     // This is why no pin has to be undone.
     invariant is_bracketed(entries, total, lower, upper)
 
@@ -59,7 +61,9 @@ pub fn pin_to_limits(edit entries: [Entry], total: Int) -> List<Division> {
     invariant lower.is_at_most(last_of(rounds)) and last_of(rounds).is_at_most(upper)
     invariant have_led_to(rounds, entries, total)
     invariant rounds.is_empty() or free_weight(entries) > 0
-    decreases entries.count(entry => entry.basis is :by_weight)
+    invariant rounds.is_empty() or entries.count(entry => entry.basis is :by_weight) > 0
+    invariant rounds.size == round
+    invariant entries.count(entry => entry.basis is :by_weight) <= entries.size - round
 
     proof next_rate_is_between(entries, total, lower, upper)
     division = next_division(entries, total) else break
@@ -71,7 +75,7 @@ pub fn pin_to_limits(edit entries: [Entry], total: Int) -> List<Division> {
     }
 
     spec before = entries
-    pin_all_past(edit entries, limit, division, rounds.size - 1)
+    pin_all_past(edit entries, limit, division, round)
     proof stays_bracketed(before, entries, total, lower, upper, division, limit)
     proof pins_someone(before, entries, limit, division)
     prove before.count(entry => entry.broken_at(division) == limit) > 0

@@ -144,7 +144,7 @@ proof fn leaves_someone_free(
   require rate.divides_rest(before, total), are_pinned_from(after, before, limit, rate)
   require before.count(entry => entry.broken_at(rate) == limit) > 0
   require is_bracketed(after, total, lower, upper)
-  claim free_weight(after) > 0
+  claim free_weight(after) > 0 and after.count(entry => entry.basis is :by_weight) > 0
 
   pinning_all_moves_sum(before, after, limit, rate)
   offers_add_up(before, rate)
