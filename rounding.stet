@@ -4,14 +4,15 @@ part proofs/rounding
 
 import ./fraction { Fraction }
 
+pub type Step = Int where it >= 1
+
 // What one recipient is due before rounding.
 pub data Due { key: Str, exact: Fraction }
 
 // Rounds each exact value down to a multiple of the step, and gives the whole steps that are then
 // left of the total to the largest remainders, one each. The exact values must have one
 // denominator, and add up to the total apart from at most its last part of a step.
-pub fn round_to_steps(dues: [Due], total: Int, step: Int) -> List<Int> {
-  require step >= 1
+pub fn round_to_steps(dues: [Due], total: Int, step: Step) -> List<Int> {
   proved require total >= 0 and add_up_to(dues, total, step)
 
   claim never panics
@@ -54,16 +55,10 @@ pub fn round_to_steps(dues: [Due], total: Int, step: Int) -> List<Int> {
   amounts
 }
 
-fn rounded_down(exact: Fraction, step: Int) -> Int {
-  require step >= 1
-
-  exact.whole - exact.whole % step
-}
+fn rounded_down(exact: Fraction, step: Step) -> Int { exact.whole - exact.whole % step }
 
 // Sorts the largest remainder first, and equal ones by key.
-fn rank(due: Due, step: Int) -> (Int, i128, Str) {
-  require step >= 1
-
+fn rank(due: Due, step: Step) -> (Int, i128, Str) {
   (-(due.exact.whole % step), -due.exact.numerator, due.key)
 }
 
