@@ -34,7 +34,32 @@ pub fn Split.explain(self) -> Text {
 
 // One sentence for each share, in the same order, on how it was reached.
 pub fn Split.derivations(self) -> List<Text> {
-  @shares.map(share => "{share.recipient.key} gets {share.amount}: {@reason_for(share)}.")
+  claim result.size == @shares.size
+  claim every at, share in @shares { @is_told_by(share, result[at]) }
+
+  @shares.map(share => @derivation(share))
+}
+
+// Whether the sentence gives the share's key and amount, and its remainder if it has one.
+pub spec fn Split.is_told_by(self, share: Share, sentence: Text) -> Bool {
+  remainder = share.exact.past_last_step(@step)
+  sentence.starts_with("{share.recipient.key} gets {share.amount}: ")
+    and if share.basis is :by_weight {
+      if share.has_extra_step() {
+        sentence.ends_with(" remainder of {remainder} wins a leftover step.")
+      } else if remainder.scaled() > 0 {
+        sentence.ends_with(" remainder of {remainder} wins no leftover step.")
+      } else {
+        sentence.ends_with(" = {share.exact}.")
+      }
+    }
+}
+
+fn Split.derivation(self, share: Share) -> Text {
+  proved require @shares.has(share)
+  claim @is_told_by(share, result)
+
+  "{share.recipient.key} gets {share.amount}: {@reason_for(share)}."
 }
 
 fn Split.reason_for(self, share: Share) -> Text {
@@ -61,7 +86,7 @@ fn Split.offer_text(self, round: Int, who: Recipient, offered: Fraction) -> Text
 }
 
 fn Split.rounding_text(self, share: Share) -> Text {
-  remainder = Fraction { ..share.exact, whole: share.exact.whole % @step }
+  remainder = share.exact.past_last_step(@step)
   if share.has_extra_step() {
     return ", and its remainder of {remainder} wins a leftover step"
   }

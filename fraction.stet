@@ -20,6 +20,14 @@ pub spec fn Fraction.rounds_to(self, amount: Int, step: Int) -> Bool {
     and (amount - step) * @denominator < @scaled() < (amount + step) * @denominator
 }
 
+// What's over the last whole step.
+pub fn Fraction.past_last_step(self, step: Int) -> Fraction {
+  require step >= 1
+  claim result.denominator == @denominator and result.scaled() == @remainder(step)
+
+  Fraction { ..self, whole: @whole % step }
+}
+
 // Prints in lowest terms, as "33 1/3", "1/3" or "33".
 pub Fraction is Shown {
   fn text(self) -> Text {

@@ -57,3 +57,15 @@ test "a remainder is all that's over a whole step" {
 test "a split among nobody has no rounds to explain" {
   expect splits.split(0, []).explain() == "Splitting 0."
 }
+
+test "a remainder that's a whole number is given, whether or not it wins" {
+  pair = [Recipient { key: "ann", weight: 15 }, Recipient { key: "bo", weight: 14 }]
+  expect splits.split(29, pair, step: 10).derivations() == [
+    "ann gets 10: round 1 offers 29 × 15/29 = 15, and its remainder of 5 wins no leftover step.",
+    "bo gets 10: round 1 offers 29 × 14/29 = 14, and its remainder of 4 wins no leftover step.",
+  ]
+  expect splits.split(29, pair, step: 4).derivations() == [
+    "ann gets 16: round 1 offers 29 × 15/29 = 15, and its remainder of 3 wins a leftover step.",
+    "bo gets 12: round 1 offers 29 × 14/29 = 14, and its remainder of 2 wins no leftover step.",
+  ]
+}
