@@ -36,6 +36,7 @@ pub fn Split.explain(self) -> Text {
 pub fn Split.derivations(self) -> List<Text> {
   claim result.size == @shares.size
   claim every at, share in @shares { @is_told_by(share, result[at]) }
+  claim every at, share in @shares { result[at] == @derivation(share) }
 
   @shares.map(share => @derivation(share))
 }

@@ -78,6 +78,31 @@ pub proof fn order_changes_no_derivation(
   }
 }
 
+// Nor the sentence that tells how a recipient's share was reached.
+pub proof fn order_changes_no_sentence(
+  total: Int,
+  recipients: [Recipient],
+  reordered: [Recipient],
+  step: Int,
+  from: Int,
+  to: Int,
+) {
+  require is_permutation(recipients, reordered)
+  require 0 <= from < recipients.size, 0 <= to < reordered.size, recipients[from] == reordered[to]
+  claim if splits.split(total, recipients, step) returns a
+      and splits.split(total, reordered, step) returns b
+      and a.derivations() returns before
+      and b.derivations() returns after {
+    before[from] == after[to]
+  }
+
+  order_changes_no_derivation(total, recipients, reordered, step)
+  if splits.split(total, recipients, step) returns a
+      and splits.split(total, reordered, step) returns b {
+    prove a.shares[from] == b.shares[to]
+  }
+}
+
 // Nor does it change which problem is reported.
 pub proof fn order_changes_no_refusal(
   total: Int,
