@@ -1,18 +1,18 @@
-// Splits among very many recipients, with numbers of every size, and checks the answers with big
+// Splits among a million recipients, with numbers of every size, and checks the answers with big
 // integers, which can't overflow.
 
 import big { Integer }
 import random
 import splits { Recipient, Split }
 
-const count = 200_000
+const count = 1_000_000
 
 fn main() {
   var rng = random.new(2)
   run(
     "equal weights",
-    1_000_003,
-    List.filled_by(count, at => Recipient { key: "{at}", weight: 1 }),
+    10_500_003,
+    List.filled_by(count, at => Recipient { key: key_for(at), weight: 1 }),
     1,
   )
   run("mixed limits", count * 1000 + 3, List.filled_by(count, at => with_limits(edit rng, at)), 7)
@@ -24,16 +24,19 @@ fn main() {
   )
 }
 
+// Long keys that start alike and aren't in order, which makes ties slow to settle.
+fn key_for(at: Int) -> Text { "customer-{(at * 7_654_321 % count).zero_pad(16)}" }
+
 fn with_limits(edit rng: random.Rng, at: Int) -> Recipient {
   floor = rng.below(1000)
-  Recipient { key: "{at}", weight: rng.below(1000), floor, cap: floor + 7 + rng.below(3000) }
+  Recipient { key: key_for(at), weight: rng.below(1000), floor, cap: floor + 7 + rng.below(3000) }
 }
 
 // The heaviest take nearly everything until they're pinned, so this needs many rounds.
 fn lopsided(edit rng: random.Rng, at: Int) -> Recipient {
   weight = Int.max_value() >> rng.below(63)
-  cap = if weight == 1 { none } else { some((1 << 44) + rng.below(1 << 44)) }
-  Recipient { key: "{at}", weight, floor: rng.below(1 << 44), cap }
+  cap = if weight == 1 { none } else { some((1 << 42) + rng.below(1 << 42)) }
+  Recipient { key: key_for(at), weight, floor: rng.below(1 << 42), cap }
 }
 
 fn run(name: Str, total: Int, recipients: [Recipient], step: Int) {
