@@ -59,10 +59,10 @@ pub fn pin_to_limits(edit entries: [Entry], total: Int) -> List<Division> {
 
     // It still holds at the last round's rate, which sets the exact values.
     invariant lower.is_at_most(last_of(rounds)) and last_of(rounds).is_at_most(upper)
+
+    // The rounds so far are truly recorded, and each pinned someone and left someone free.
     invariant have_led_to(rounds, entries, total)
-    invariant rounds.is_empty() or free_weight(entries) > 0
     invariant rounds.is_empty() or entries.count(entry => entry.basis is :by_weight) > 0
-    invariant rounds.size == round
     invariant entries.count(entry => entry.basis is :by_weight) <= entries.size - round
 
     proof next_rate_is_between(entries, total, lower, upper)

@@ -52,7 +52,6 @@ pub proof fn order_is_ignored(
   }
 
   permutation_distinct(recipients, reordered, who => who.key)
-  permutation_has_same_items(recipients, reordered)
   if splits.split(total, recipients, step) returns a
       and splits.split(total, reordered, step) returns b {
     only_one_split_fits(a, b)

@@ -14,10 +14,8 @@ proof fn pins_are_real(split: Split, share: Share) {
   prove all.has(who) and share.basis.is_set_within(split.rounds.size)
   if share.basis is :at_cap(pin) {
     rate = split.rounds[pin.round]
-    prove every each in all { each.weight_in(pin.round) >= 0 }
     prove who.weight_in(pin.round) <= all.sum(each => each.weight_in(pin.round))
     prove who.weight <= rate.weight and who.lack_in(pin.round, rate) < 0
-    scaling_keeps_order(who.weight, rate.weight, rate.amount)
     scaling_keeps_order(rate.amount, Int.max_value(), rate.weight)
   }
 }

@@ -139,9 +139,6 @@ proof fn rounds_down_or_up(share: Share, step: Int) {
   require share.exact.rounds_to(share.amount, step)
   claim share.amount
     == share.exact.whole / step * step + if share.has_extra_step() { step } else { 0 }
-
-  scaling_keeps_order(share.amount - step, share.exact.whole + 1, share.exact.denominator)
-  scaling_keeps_order(share.amount / step - 1, share.exact.whole / step, step)
 }
 
 // x and y are two recipients' shares in one split, and other_x and other_y theirs in the other.

@@ -17,7 +17,6 @@ proof fn still_comes_first(
   require is_permutation(recipients, reordered), is_reported(problem, total, recipients, step)
   claim is_reported(problem, total, reordered, step)
 
-  permutation_distinct(recipients, reordered, who => who.key)
   permutation_has_same_items(recipients, reordered)
 }
 

@@ -20,6 +20,8 @@ proof fn rivals_have_equal_sums(a: Split, b: Split, f: fn(Share) -> Int) {
   values_are_found(a.shares, f)
   values_are_found(b.shares, f)
   permutation_has_same_items(recipients, reordered)
+
+  // A sum over the recipients is the same in either order.
   permutation_sum(recipients, reordered, who => value_for(b.shares, who, f))
   sum_same(recipients, who => value_for(a.shares, who, f), who => value_for(b.shares, who, f))
 }
@@ -71,6 +73,8 @@ proof fn round_is_the_same(round: Int, a: Split, b: Split) {
   prove b.rounds[round] == rate
 
   rivals_have_equal_sums(a, b, share => share.participant(a.step).lack_in(round, rate))
+
+  // Both pin the same side.
   prove pins_floors(a, round, rate) == pins_floors(b, round, rate)
   prove every x in a.shares {
     every y in b.shares {
@@ -133,19 +137,15 @@ proof fn only_one_record_fits(a: Split, b: Split) {
   stops_no_sooner(a, b)
   stops_no_sooner(b, a)
   first_rounds_are_the_same(a.rounds.size, a, b)
-  prove a.rounds == b.rounds
 
   pins_name_rounds(a)
-  pins_name_rounds(b)
   only_one_split_fits(a, b)
-  permutation_has_same_items(splits.recipients_of(a.shares), splits.recipients_of(b.shares))
   prove every x in a.shares {
     every y in b.shares {
       if x.recipient.key == y.recipient.key { x == y }
     }
   } by {
     prove splits.recipients_of(b.shares).has(x.recipient)
-    prove x.recipient == y.recipient
     equal_fractions_have_equal_parts(x.exact, y.exact)
   }
 }

@@ -103,7 +103,6 @@ proof fn records_round(
   }
 
   prove is_round_of(earlier.size, rate, b, total)
-  prove pins_anyone(earlier.size, b)
 }
 
 proof fn records_last_round(earlier: [Division], rate: Division, entries: [Entry], total: Int) {
@@ -111,7 +110,6 @@ proof fn records_last_round(earlier: [Division], rate: Division, entries: [Entry
   require every entry in entries { entry.broken_at(rate) is none }
   claim are_rounds_of(earlier + [rate], participants_of(entries), total)
 
-  current_round_sums(entries, earlier.size, rate)
   prove is_round_of(earlier.size, rate, participants_of(entries), total)
 }
 
