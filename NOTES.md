@@ -18,19 +18,21 @@
 3. Everyone is paid at the same rate for their weight, unless that rate would break their limit.
 4. Every share is less than one step from its exact value.
 5. Leftover steps go to the largest remainders, and a tie goes to the earlier key.
-6. Reordering the recipients changes nobody's share.
+6. Reordering the recipients changes no share, derivation or refusal.
 7. A split is refused only if its input is invalid or its limits can't be met, and the refusal says
    why.
+8. A derivation is true: its rounds, pins and remainder are the ones that gave the share.
+9. No request makes the package panic or hang, in splitting or in explaining.
 
 ## Other rules
 - The piece that's smaller than a step is part of the exact values. So 103 by equal weights in steps
   of 5 has exact values of 51 1/2, shares of 50 and a leftover of 3. Only where the caps have no room
   for all of that piece do the exact values add up to less than the total.
 - A recipient whose exact value lands on its limit isn't pinned. Only one that would break it is.
+- If floors and caps are out by as much in a round, that round pins the floors.
 - If there are no recipients, or none has any weight, a split succeeds only when less than a step is
   left after the floors.
 - If a request has several faults, the one reported is the first of: the total, the step, a repeated
   key, a recipient's own numbers, the floors together, the caps together. Among recipients it's the
-  one with the earliest key, so the order of the list doesn't change a refusal either. Of one
-  recipient's faults it's the first of: its weight, its floor, a floor above its cap, no multiple of
-  the step between them.
+  one with the earliest key. Of one recipient's faults it's the first of: its weight, its floor, a
+  floor above its cap, no multiple of the step between them.

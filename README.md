@@ -3,7 +3,8 @@ Splits a whole amount, such as cents, pixels or workers, among weighted recipien
 unit. Each recipient may have a floor and a cap, and shares may come in steps. You get the shares
 and how each was reached, or the reason that the limits can't be met.
 
-Add it to your project with `stet add PATH_TO_THIS_FOLDER local/splits`.
+Add it to your project with `stet add PATH_TO_THIS_FOLDER local/splits`. That checks the proof that
+it can't panic, which may take a minute the first time.
 
 ```stet
 import local/splits { Recipient }
@@ -56,8 +57,10 @@ demo/main.stet has more, and `stet run demo/main.stet` builds and runs it.
 3. Exact values are rounded down to whole steps, and the steps that are left go to the largest
    remainders. A tie goes to the key that's first in byte order, so "10" comes before "9".
 
-The total, weights and limits may be any Ints from 0 up, and keys have to differ. A million
-recipients take under a second and a few hundred megabytes.
+The total, weights and limits may be any Ints from 0 up, and keys have to differ. Time depends on
+the keys and the limits. On one 4-core machine, built by `stet build`, `split` took 0.8 to 1.8 s for
+a million recipients with keys of 25 bytes. test/large.stet prints those times, and peaked at about
+510 MB.
 
 | Name | What it is |
 |-|-|
@@ -80,15 +83,37 @@ For every input to `split`:
 - Every share is less than one step from its exact value.
 - Nobody who's rounded down has a larger remainder than someone who's rounded up, or the same
   remainder and an earlier key.
-- Reordering the recipients changes nobody's amount, nor whether the request is refused.
-- A well-formed request is refused only if no amounts within step 1's limits could satisfy it, and a
-  `Problem` is always true of the request.
-- It ends, and doesn't panic or overflow, given enough memory.
+- `rounds` and each `Pin` are a true record of step 2. A round divides what earlier pins left by the
+  weight of the others, and pins just those on the side that's out by more, or the floors in a tie.
+  A pin has its round and that round's offer. Every round but the last pins someone.
+- `amounts()` has each share's amount, in the order that you gave. `share_of` finds the share with
+  that key, and is none only if there isn't one. `has_extra_step()` says whether a share is above its
+  exact value.
+- `derivations()` has a sentence for each share, in order, that begins with its key and amount. If
+  the share was set by weight and has a remainder, the sentence ends with that remainder and whether
+  it won a step.
+- A well-formed request is refused only if no amounts within step 1's limits could satisfy it. A
+  `Problem` is always true of the request, and of several it's the first in the order that NOTES.md
+  gives.
+- Reordering the recipients changes nobody's amount, exact value, basis or sentence. Nor does it
+  change the rounds, the leftover, whether the request is refused, or the `Problem`.
+
+Every call ends, and doesn't panic or overflow, given enough memory. That includes `explain()`,
+`derivations()`, and printing a `Fraction` or a `Problem`.
+
+## Where the proofs stop
+- They're about the values, and the parts of a sentence that are named above. That a fraction is
+  *printed* as the right number is only tested.
+- A `Fraction` or a `Division` that you build yourself is checked at run time, and panics if its
+  numbers are out of range, as with a denominator of 0.
+- Some guards are ruled out by the claims but still run. A caller can prove `claim never panics` and
+  use `must terminate`, but `must not panic` in the caller's file rejects those guards.
 
 ## What's only tested
-- The numbers in `rounds` and in each `Pin`, apart from the last round's rate.
-- That reordering changes neither a derivation, nor which of several problems is reported.
-- All wording, the printing of fractions, `amounts()` and `share_of`.
-- Speed, and that there are few rounds (test/large.stet).
+- The rest of the wording, and the printing of fractions. tests/wording.tests works out every line of
+  `explain()` afresh, for numbers of every size. The messages of problems have only examples.
+- That reordering changes only the order of `explain()`'s lines (tests/order.tests).
+- That there are under 100 rounds, on three samples of a million recipients (test/large.stet). No test
+  limits time or memory.
 
 Amounts, exact values and refusals are also compared with a slow model, in tests/model.tests.
