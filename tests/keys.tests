@@ -16,3 +16,56 @@ test "a key with a line break can't add a false line to the explanation" {
     `ann gets 0: it has no weight.\u{a}bo gets 50: round 1 offers 100 × 1/2 = 50.`,
   ]
 }
+
+// All that's printed about a recipient with this key: for each basis, and each problem that names
+// it.
+fn lines_about(key: Str) -> List<Text> {
+  who = Recipient { key, weight: 1 }
+  other = Recipient { key: "{key}, too", weight: 1 }
+  cases: List<List<Recipient>> = [
+    [who, other],
+    [Recipient { ..who, floor: 15 }, other],
+    [Recipient { ..who, cap: 5 }, other],
+    [Recipient { ..who, weight: 0 }, other],
+    [who, who],
+    [Recipient { ..who, weight: -1 }],
+    [Recipient { ..who, floor: -1 }],
+    [Recipient { ..who, floor: 6, cap: 5 }],
+    [Recipient { ..who, floor: 6, cap: 9 }],
+  ]
+
+  cases.flat_map(recipients => printed(recipients).split('\n').map(line => "{line}"))
+}
+
+fn printed(recipients: [Recipient]) -> Text {
+  split = splits.split(20, recipients, step: 5) catch problem { return "{problem}" }
+  "{split.explain()}\n{split.derivations().join("\n")}"
+}
+
+fn changes_only_its_own_name(key: Str) -> Bool {
+  name = key.chars.map(c => if c.is_unsafe_to_print() { "\\u\{{Int(c).hex(1)}}" } else { "{c}" })
+  lines_about(key) == lines_about("KEY").map(line => line.replace("KEY", name.join("")))
+}
+
+test "whatever a key holds, it's shown on its own line, with nothing that a terminal acts on" (
+  key: Text,
+) {
+  expect changes_only_its_own_name(key)
+  expect lines_about(key).all(line => not line.chars.any(c => c.is_unsafe_to_print()))
+}
+
+test "that goes for each kind of character that breaks a line, moves the cursor or turns text" {
+  code = each(0x0, 0x8, 0x9, 0xa, 0xd, 0x1b, 0x7f, 0x85, 0x9b, 0x2028, 0x2029, 0x202e, 0x2066)
+  c = Char.of(u32(code)) else panic("these are all characters")
+  expect c.is_unsafe_to_print() and changes_only_its_own_name("a{c}é{c}")
+}
+
+test "any other key is shown as it is, and a share always keeps the key that it was given" {
+  pay = splits.split(2, [
+    Recipient { key: `HQ\"Zoë" 王`, weight: 1 },
+    Recipient { key: "bo\r", weight: 1 },
+  ])
+
+  expect pay.derivations()[0].starts_with(`HQ\"Zoë" 王 gets 1: `)
+  expect pay.share_of("bo\r")?.recipient.key == "bo\r"
+}
