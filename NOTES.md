@@ -21,7 +21,8 @@
 6. Reordering the recipients changes no share, derivation or refusal.
 7. A split is refused only if its input is invalid or its limits can't be met, and the refusal says
    why.
-8. A derivation is true: its rounds, pins and remainder are the ones that gave the share.
+8. A derivation is true: its rounds, pins and remainder are the ones that gave the share. No key can
+   add a line to an explanation or a refusal, or hide one.
 9. No request makes the package panic or hang, in splitting or in explaining.
 
 ## Other rules

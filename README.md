@@ -62,6 +62,10 @@ the keys and the limits. On one 4-core machine, built by `stet build`, `split` t
 a million recipients with keys of 25 bytes. test/large.stet prints those times, and peaked at about
 510 MB.
 
+A key may be any text. Where it's printed, a control character, a line separator or a mark that
+changes the text's direction is written as its code, such as `\u{a}`, so a key can't add or hide a
+line. Nothing is escaped for HTML.
+
 | Name | What it is |
 |-|-|
 | `split(total, recipients, step = 1)` | Returns a `Split`, or fails with a `Problem`, which you can match or print |
@@ -89,9 +93,9 @@ For every input to `split`:
 - `amounts()` has each share's amount, in the order that you gave. `share_of` finds the share with
   that key, and is none only if there isn't one. `has_extra_step()` says whether a share is above its
   exact value.
-- `derivations()` has a sentence for each share, in order, that begins with its key and amount. If
-  the share was set by weight and has a remainder, the sentence ends with that remainder and whether
-  it won a step.
+- `derivations()` has a sentence for each share, in order, that begins with its key and amount,
+  unless the key has a character that's printed as a code. If the share was set by weight and has a
+  remainder, the sentence ends with that remainder and whether it won a step.
 - A well-formed request is refused only if no amounts within step 1's limits could satisfy it. A
   `Problem` is always true of the request, and of several it's the first in the order that NOTES.md
   gives.
@@ -112,6 +116,7 @@ Every call ends, and doesn't panic or overflow, given enough memory. That includ
 ## What's only tested
 - The rest of the wording, and the printing of fractions. tests/wording.tests works out every line of
   `explain()` afresh, for numbers of every size. The messages of problems have only examples.
+- That a key's unsafe characters are printed as codes (tests/keys.tests).
 - That reordering changes only the order of `explain()`'s lines (tests/order.tests).
 - That there are under 100 rounds, on three samples of a million recipients (test/large.stet). No test
   limits time or memory.

@@ -44,7 +44,7 @@ pub fn Split.derivations(self) -> List<Text> {
 // Whether the sentence gives the share's key and amount, and its remainder if it has one.
 pub spec fn Split.is_told_by(self, share: Share, sentence: Text) -> Bool {
   remainder = share.exact.past_last_step(@step)
-  sentence.starts_with("{share.recipient.key} gets {share.amount}: ")
+  sentence.starts_with("{request.printable(share.recipient.key)} gets {share.amount}: ")
     and if share.basis is :by_weight {
       if share.has_extra_step() {
         sentence.ends_with(" remainder of {remainder} wins a leftover step.")
@@ -60,7 +60,7 @@ fn Split.derivation(self, share: Share) -> Text {
   proved require @shares.has(share)
   claim @is_told_by(share, result)
 
-  "{share.recipient.key} gets {share.amount}: {@reason_for(share)}."
+  "{request.printable(share.recipient.key)} gets {share.amount}: {@reason_for(share)}."
 }
 
 fn Split.reason_for(self, share: Share) -> Text {

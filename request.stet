@@ -23,12 +23,13 @@ pub Problem is Shown {
     match self {
       :negative_total(total) => "the total is {total}, and can't be negative"
       :step_below_one(step) => "the step is {step}, and has to be at least 1"
-      :repeated_key(key) => "more than one recipient has the key \"{key}\""
-      :negative_weight(who) => "the weight of \"{who.key}\" is {who.weight}, and can't be negative"
-      :negative_floor(who) => "the floor of \"{who.key}\" is {who.floor}, and can't be negative"
-      :floor_above_cap(who) => "\"{who.key}\" has {who.limits_text()}, so no share fits"
+      :repeated_key(key) => "more than one recipient has the key {quoted(key)}"
+      :negative_weight(who) =>
+        "the weight of {quoted(who.key)} is {who.weight}, and can't be negative"
+      :negative_floor(who) => "the floor of {quoted(who.key)} is {who.floor}, and can't be negative"
+      :floor_above_cap(who) => "{quoted(who.key)} has {who.limits_text()}, so no share fits"
       :no_step_within_limits(who, step) =>
-        "\"{who.key}\" has {who.limits_text()}, with no multiple of {step} between them"
+        "{quoted(who.key)} has {who.limits_text()}, with no multiple of {step} between them"
       :floors_too_high(needed, total, step) =>
         "the floors need {needed}{in_steps(step)}, but the total is only {total}"
       :caps_too_low(room, total, step) => "the recipients can take only {room} of {total}"
@@ -42,6 +43,23 @@ pub Problem is Shown {
 pub fn in_steps(step: Int) -> Text {
   if step == 1 { "" } else { " in steps of {step}" }
 }
+
+// The key as it's printed. A character that could break the line, move the cursor or turn the text
+// is written as its code, such as `\u{a}`, or a key could add a false line or hide a true one.
+pub fn printable(key: Str) -> Text {
+  claim if not key.chars.any(c => c.is_unsafe_to_print()) { result == key }
+
+  if not key.chars.any(c => c.is_unsafe_to_print()) { return key }
+
+  var text = ""
+  for c in key.chars {
+    if c.is_unsafe_to_print() { text.add("\\u\{{Int(c).hex(1)}}") } else { text.push_char(c) }
+  }
+
+  text
+}
+
+fn quoted(key: Str) -> Text { "\"{printable(key)}\"" }
 
 fn Recipient.limits_text(self) -> Text {
   if @cap is some(cap) { "a floor of {@floor} and a cap of {cap}" } else { "a floor of {@floor}" }
