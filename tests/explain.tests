@@ -69,3 +69,14 @@ test "a remainder that's a whole number is given, whether or not it wins" {
     "bo gets 12: round 1 offers 29 × 14/29 = 14, and its remainder of 2 wins no leftover step.",
   ]
 }
+
+test "a cap that has room for the total isn't blamed for the leftover" {
+  expect splits.split(103, [Recipient { key: "ann", weight: 1, cap: 104 }], step: 5).explain()
+    == """
+      Splitting 103 in steps of 5.
+      The caps, lowered to whole steps, have no room for the last 3.
+      Round 1 divides 100 by a total weight of 1.
+      ann gets 100: round 1 offers 100 × 1/1 = 100.
+      That leaves 3, which is less than a step.
+      """
+}
