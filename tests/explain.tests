@@ -1,4 +1,6 @@
+import random
 import splits { Recipient }
+import ./requests
 
 test "the explanation follows the rounds, the pins and the leftover step" {
   pay = splits.split(1000, [
@@ -79,4 +81,19 @@ test "a cap that has room for the total isn't blamed for the leftover" {
       ann gets 100: round 1 offers 100 × 1/1 = 100.
       That leaves 3, which is less than a step.
       """
+}
+
+test "the caps are said to have no room only if they have none, or are said to be lowered" (
+  seed: u64,
+) {
+  var rng = random.new(seed)
+  for _ in 0..200 {
+    request = requests.well_formed(edit rng)
+    split = splits.split(request.total, request.recipients, request.step) catch _ { continue }
+    line = split.explain().lines().first_where(line => line.starts_with("The caps")) else continue
+
+    weighted = split.shares.filter(share => share.recipient.weight > 0)
+    unused = weighted.sum(share => i128(share.recipient.cap else Int.max_value()) - share.amount)
+    expect line.contains("lowered") == (unused > 0)
+  }
 }
