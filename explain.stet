@@ -16,7 +16,7 @@ pub fn Split.explain(self) -> Text {
     }
 
     if first.amount < @total - weightless {
-      lines.push("The caps have no room for the last {@leftover}.")
+      lines.push("The caps{@lowering_text()} have no room for the last {@leftover}.")
     }
   }
 
@@ -30,6 +30,14 @@ pub fn Split.explain(self) -> Text {
   }
 
   lines.join("\n")
+}
+
+// Words for when everyone with weight has all that its cap allows. A cap that was lowered may well
+// have had room as it was given.
+fn Split.lowering_text(self) -> Text {
+  is_lowered =
+    @shares.any(share => share.recipient.weight > 0 and share.recipient.cap != share.amount)
+  if is_lowered { ", lowered to whole steps," } else { "" }
 }
 
 // One sentence for each share, in the same order, on how it was reached.

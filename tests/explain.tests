@@ -37,7 +37,7 @@ test "it accounts for all that's kept out of the first round" {
   expect coins.explain() == """
     Splitting 103 in steps of 5.
     The floors of those with no weight take 10.
-    The caps have no room for the last 3.
+    The caps, lowered to whole steps, have no room for the last 3.
     Round 1 divides 90 by a total weight of 2.
     Round 2 divides 50 by a total weight of 1.
     ann gets 10: it has no weight, so it stays at its floor of 7, raised to a whole step.

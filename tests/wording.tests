@@ -63,7 +63,9 @@ fn story(split: Split) -> List<Text> {
     }
 
     if is_full and split.leftover > 0 {
-      lines.push("The caps have no room for the last {split.leftover}.")
+      are_whole = weighted.all(share => (share.recipient.cap else 0) % step == 0)
+      caps = if are_whole { "The caps" } else { "The caps, lowered to whole steps," }
+      lines.push("{caps} have no room for the last {split.leftover}.")
     }
   }
 
