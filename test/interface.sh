@@ -18,3 +18,15 @@ END
     exit 1
   fi
 done
+
+# An alias in splits.stet exports every `pub` method of its type, so a helper can get out unnoticed.
+# Add a call here only if it has an answer for all of its arguments, and put it in README.md.
+stet doc splits.stet --quiet | sed -n 's/^pub fn \([A-Za-z_.]*\).*/\1/p' | LC_ALL=C sort > tmp/calls.txt
+diff - tmp/calls.txt <<END
+Share.has_extra_step
+Split.amounts
+Split.derivations
+Split.explain
+Split.share_of
+split
+END
