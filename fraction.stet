@@ -21,7 +21,7 @@ pub spec fn Fraction.rounds_to(self, amount: Int, step: Int) -> Bool {
 }
 
 // What's over the last whole step.
-pub fn Fraction.past_last_step(self, step: Int) -> Fraction {
+internal fn Fraction.past_last_step(self, step: Int) -> Fraction {
   require step >= 1
   claim result.denominator == @denominator and result.scaled() == @remainder(step)
 

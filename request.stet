@@ -137,7 +137,7 @@ pub fn amount_to_divide(total: Int, recipients: [Recipient], step: Int) -> Int f
 }
 
 // The floor, raised to a multiple of the step, which may be too large for an Int.
-pub fn Recipient.least(self, step: Int) -> i128 {
+internal fn Recipient.least(self, step: Int) -> i128 {
   require step >= 1
   claim result == @lowest(step)
 
@@ -146,7 +146,7 @@ pub fn Recipient.least(self, step: Int) -> i128 {
 
 // The most that the recipient can be given: the cap, lowered to a multiple of the step. With no
 // cap it's the largest Int, which no share can pass.
-pub fn Recipient.most(self, step: Int) -> i128 {
+internal fn Recipient.most(self, step: Int) -> i128 {
   require step >= 1
   claim result == @highest(step)
 

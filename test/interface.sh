@@ -13,7 +13,7 @@ fn main() {
   Console.print("{share.$call(Env.args().size)}")
 }
 END
-  if ! stet check tmp/misuse.stet 2>&1 | grep -q 'error: private'; then
+  if ! stet check tmp/misuse.stet 2>&1 | grep -q 'error: not-public'; then
     echo "a caller can use $call"
     exit 1
   fi
