@@ -13,15 +13,19 @@ cd "$work/caller"
 stet add "$package" local/splits
 
 cat > src/main.stet <<'END'
+must terminate
+
 import local/splits { Recipient }
 
-fn leftover(total: Int, recipients: [Recipient], step: Int) -> Int? {
+// This makes every call that the package offers, and prints all that can be printed.
+fn report(total: Int, recipients: [Recipient], step: Int, key: Str) -> Text {
   claim never panics
 
-  split = splits.split(total, recipients, step) catch _ { return none }
-  split.leftover
+  split = splits.split(total, recipients, step) catch problem { return "{problem}" }
+  share = split.share_of(key) else return "{split.amounts()} {split.derivations()}"
+  "{share.exact} {share.has_extra_step()} {split.explain()}"
 }
 
-fn main() { Console.print("{leftover(100, [Recipient { key: "ann", weight: 1 }], 1) else 0}") }
+fn main() { Console.print(report(100, [Recipient { key: "ann", weight: 1 }], 1, "ann")) }
 END
 stet prove --thorough
