@@ -127,10 +127,19 @@ pub fn amount_to_divide(total: Int, recipients: [Recipient], step: Int) -> Int f
   claim if fails Problem(problem) { problem.is_true_of(total, recipients, step) }
   claim if fails Problem(problem) { problem.comes_first(total, recipients, step) }
 
-  needed = recipients.sum(who => who.least(step))
+  // With `sum`, a caller's `claim never panics` can't be proved, for want of these bounds.
+  var needed = i128(0), space = i128(0)
+  for at, who in recipients {
+    invariant needed == need(recipients[..at], step) and space == room(recipients[..at], step)
+    invariant 0 <= needed <= at * (1 << 64) and 0 <= space <= at * (1 << 64)
+
+    needed += who.least(step)
+    space += who.most(step)
+  }
+
   if needed > total { fail :floors_too_high(needed, total, step) }
 
-  amount = Int(min(recipients.sum(who => who.most(step)), i128(total)))
+  amount = Int(min(space, i128(total)))
   if total - amount < step { return amount }
   if recipients.all(who => who.weight == 0) { fail :no_weight(total - amount) }
   fail :caps_too_low(amount, total, step)
