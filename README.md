@@ -58,7 +58,7 @@ demo/main.stet has more, and `stet run demo/main.stet` builds and runs it.
    remainders. A tie goes to the key that's first in byte order, so "10" comes before "9".
 
 The total, weights and limits may be any Ints from 0 up, and keys have to differ. Time depends on
-the keys and the limits. On one 4-core machine, built by `stet build`, `split` took 0.8 to 1.8 s for
+the keys and the limits. On one 4-core machine, built by `stet build`, `split` took 0.7 to 2 s for
 a million recipients with keys of 25 bytes. test/large.stet prints those times, and peaked at about
 510 MB.
 
@@ -118,7 +118,7 @@ Every call ends, and doesn't panic or overflow, given enough memory. That includ
   `explain()` afresh, for numbers of every size. The messages of problems have only examples.
 - That a key's unsafe characters are printed as codes (tests/keys.tests).
 - That reordering changes only the order of `explain()`'s lines (tests/order.tests).
-- That there are under 100 rounds, on three samples of a million recipients (test/large.stet). No test
-  limits time or memory.
+- That there are under 100 rounds, on four samples of a million recipients, one of which is made to
+  need many (test/large.stet). No test limits time or memory.
 
 Amounts, exact values and refusals are also compared with a slow model, in tests/model.tests.

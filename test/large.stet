@@ -3,7 +3,7 @@
 
 import big { Integer }
 import random
-import splits { Recipient, Split }
+import splits { Division, Recipient, Split }
 
 const count = 1_000_000
 
@@ -22,6 +22,7 @@ fn main() {
     List.filled_by(count, at => lopsided(edit rng, at)),
     1,
   )
+  run("a ladder of caps", Int.max_value(), ladder(), 1)
 }
 
 // Long keys that start alike and aren't in order, which makes ties slow to settle.
@@ -37,6 +38,24 @@ fn lopsided(edit rng: random.Rng, at: Int) -> Recipient {
   weight = Int.max_value() >> rng.below(63)
   cap = if weight == 1 { none } else { some((1 << 42) + rng.below(1 << 42)) }
   Recipient { key: key_for(at), weight, floor: rng.below(1 << 42), cap }
+}
+
+// Made to need many rounds. The weights halve, and each cap is what the round before would offer,
+// so that a round pins as few as it can. Everyone below the ladder has a weight of 1.
+fn ladder() -> List<Recipient> {
+  var recipients = List.filled_by(count, at => Recipient { key: key_for(at), weight: 1 })
+  for at in 0..62 { recipients[at].weight = 1 << (62 - at) }
+
+  var earlier = Division { amount: 0, weight: 1 }
+  var round = Division { amount: Int.max_value(), weight: recipients.sum(who => i128(who.weight)) }
+  for edit who in recipients[..62] {
+    cap = Int((i128(earlier.amount) * who.weight + earlier.weight - 1) / earlier.weight)
+    who.cap = cap
+    earlier = round
+    round = Division { amount: round.amount - cap, weight: round.weight - who.weight }
+  }
+
+  recipients
 }
 
 fn run(name: Str, total: Int, recipients: [Recipient], step: Int) {
