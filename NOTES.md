@@ -7,7 +7,20 @@
 - **What does a limit mean if it isn't a multiple of the step?** Shares are always whole steps, so a
   floor is raised and a cap is lowered to the next multiple, and exact values are worked out from
   those. From the limits as given, "within one step" couldn't always hold: with 200 in steps of 10,
-  ten floors of 1 take 100 from an eleventh recipient whose exact value would be 190.
+  ten floors of 1 take 100 from an eleventh recipient whose exact value would be 190. But this
+  can also miss where it could hold. For 100 in steps of 10, weights of 11, 11, 69 and 9 and floors of
+  11 on the first two, the shares are 20, 20, 50 and 10. The third is 19 from the 69 that the limits
+  as given would offer it, while 20, 20, 60 and 0 are all within a step.
+- **Does the piece that's smaller than a step count toward the exact values?** It does, so that
+  they're parts of the total that was given. That can move a step: by weights of 7 and 3 in steps of
+  10, a total of 20 gives 10 and 10, but 29 gives 20 and 0. If the piece were set aside first, both
+  would give 10 and 10.
+- **May a recipient with no weight take what the others have no room for?** No, it gets only its
+  floor. So 10 between a weight of 1 with a cap of 5 and a weight of 0 is refused, though 5 and 5
+  would break no limit. The alternative is to divide the excess equally among those with no weight.
+- **Should a derivation say that a tie was settled by key?** It says only whether the remainder won a
+  step, so two recipients can be told that the same remainder won and lost. The alternative is to add
+  words about the tie to those sentences.
 - **Is there one step size, or one for each recipient?** One for each split, since the spec speaks of
   "leftover steps" that can go to anyone, and of one "piece smaller than a step".
 
@@ -26,9 +39,9 @@
 9. No request makes the package panic or hang, in splitting or in explaining.
 
 ## Other rules
-- The piece that's smaller than a step is part of the exact values. So 103 by equal weights in steps
-  of 5 has exact values of 51 1/2, shares of 50 and a leftover of 3. Only where the caps have no room
-  for all of that piece do the exact values add up to less than the total.
+- 103 by equal weights in steps of 5 has exact values of 51 1/2, shares of 50 and a leftover of 3.
+  Only where the caps, lowered to whole steps, have no room for all of that leftover do the exact
+  values add up to less than the total.
 - A recipient whose exact value lands on its limit isn't pinned. Only one that would break it is.
 - If floors and caps are out by as much in a round, that round pins the floors.
 - If there are no recipients, or none has any weight, a split succeeds only when less than a step is

@@ -70,11 +70,11 @@ line. Nothing is escaped for HTML.
 |-|-|
 | `split(total, recipients, step = 1)` | Returns a `Split`, or fails with a `Problem`, which you can match or print |
 | `Recipient` | `key`, `weight`, and optionally `floor` and `cap` |
-| `Split` | `shares` and `amounts()`, in the order that you gave, `share_of(key)`, `leftover` and `rounds`. `derivations()` has a sentence for each share, and `explain()` the whole story |
+| `Split` | `shares` and `amounts()`, in the order that you gave, `leftover` and `rounds`. `share_of(key)` looks through them all, so loop over `shares` to visit every one. `derivations()` has a sentence for each share, and `explain()` the whole story |
 | `Share` | `recipient`, `amount`, `exact`, `has_extra_step()`, and a `basis` of `:by_weight`, `:at_floor(pin)`, `:at_cap(pin)` or `:no_weight` |
 | `Pin` | The `round` that pinned a share, as an index into `rounds`, and what it `offered` |
 | `Division` | A round's `amount`, and the `weight` of those it's divided among |
-| `Fraction` | `whole + numerator / denominator`, which is put in lowest terms only when it's printed |
+| `Fraction` | `whole + numerator / denominator`, which is put in lowest terms only when it's printed. `==` compares the parts, so 1/2 isn't 2/4 |
 
 ## What's proved
 For every input to `split`:
@@ -111,11 +111,13 @@ Every call ends, and doesn't panic or overflow, given enough memory. That includ
 - A `Fraction` or a `Division` that you build yourself is checked at run time, and panics if its
   numbers are out of range, as with a denominator of 0.
 - Some guards are ruled out by the claims but still run. A caller can prove `claim never panics` and
-  use `must terminate`, but `must not panic` in the caller's file rejects those guards.
+  use `must terminate`, as slow/caller.sh does, but `must not panic` in the caller's file rejects
+  those guards.
 
 ## What's only tested
 - The rest of the wording, and the printing of fractions. tests/wording.tests works out every line of
-  `explain()` afresh, for numbers of every size. The messages of problems have only examples.
+  `explain()` afresh, for numbers of every size. A problem's message is tested to give that
+  problem's numbers (tests/refusals.tests), and its words have only examples.
 - That a key's unsafe characters are printed as codes (tests/keys.tests).
 - That reordering changes only the order of `explain()`'s lines (tests/order.tests).
 - That there are under 100 rounds, on four samples of a million recipients, one of which is made to
