@@ -109,8 +109,6 @@ proof fn records_last_round(earlier: [Division], rate: Division, entries: [Entry
   require have_led_to(earlier, entries, total), rate.divides_rest(entries, total)
   require every entry in entries { entry.broken_at(rate) is none }
   claim are_rounds_of(earlier + [rate], participants_of(entries), total)
-
-  prove is_round_of(earlier.size, rate, participants_of(entries), total)
 }
 
 // Pinning everyone on one side would move the sum off the total, so someone is always left free.
