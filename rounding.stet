@@ -9,19 +9,24 @@ pub type Step = Int where it >= 1
 // What one recipient is due before rounding.
 pub data Due { key: Str, exact: Fraction }
 
+// An amount for each due, and the remainder that both won a step and didn't, if there's one. There
+// can't be two, since a larger remainder always wins before a smaller.
+pub data Rounded { amounts: List<Int>, tied_remainder: Fraction? }
+
 // Rounds each exact value down to a multiple of the step, and gives the whole steps that are then
 // left of the total to the largest remainders, one each. The exact values must have one
 // denominator, and add up to the total apart from at most its last part of a step.
-pub fn round_to_steps(dues: [Due], total: Int, step: Step) -> List<Int> {
+pub fn round_to_steps(dues: [Due], total: Int, step: Step) -> Rounded {
   proved require total >= 0 and add_up_to(dues, total, step)
 
   claim never panics
-  claim result.size == dues.size
-  claim result.sum() == total - total % step
-  claim every at, due in dues { due.exact.rounds_to(result[at], step) }
+  claim result.amounts.size == dues.size
+  claim result.amounts.sum() == total - total % step
+  claim every at, due in dues { due.exact.rounds_to(result.amounts[at], step) }
   claim every winner in 0..dues.size {
     every loser in 0..dues.size {
-      if result[winner] > dues[winner].exact.whole and result[loser] <= dues[loser].exact.whole {
+      if result.amounts[winner] > dues[winner].exact.whole
+          and result.amounts[loser] <= dues[loser].exact.whole {
         not dues[loser].outranks(dues[winner], step)
       }
     }
@@ -52,7 +57,17 @@ pub fn round_to_steps(dues: [Due], total: Int, step: Step) -> List<Int> {
     amounts[queue[place]] += step
   }
 
-  amounts
+  Rounded { amounts, tied_remainder: tied_remainder(queue, dues, step, spare_steps) }
+}
+
+// Equal remainders stand together in the queue, so a tie takes in the last winner and the first
+// loser.
+fn tied_remainder(queue: [Int], dues: [Due], step: Step, winners: Int) -> Fraction? {
+  if winners == 0 or winners == queue.size { return none }
+
+  last_won = dues[queue[winners - 1]].exact.past_last_step(step)
+  first_lost = dues[queue[winners]].exact.past_last_step(step)
+  if last_won == first_lost { last_won } else { none }
 }
 
 fn rounded_down(exact: Fraction, step: Step) -> Int { exact.whole - exact.whole % step }

@@ -27,8 +27,14 @@ pub type Basis = pinning.Basis
 pub type Pin = pinning.Pin
 
 // What one recipient gets, and how that was reached. The amount is the exact value, rounded to the
-// multiple of the step that's just below or just above it.
-pub data Share { recipient: Recipient, amount: Int, exact: Fraction, basis: Basis }
+// multiple of the step that's just below or just above it. `tied` is what `is_tied()` answers.
+pub data Share {
+  recipient: Recipient,
+  amount: Int,
+  exact: Fraction,
+  basis: Basis,
+  tied: Bool = false,
+}
 
 // The shares are in the order that the recipients were given. The leftover is the piece of the
 // total that's smaller than a step, which nobody gets. Each round divides what those who were
@@ -142,13 +148,14 @@ fn rounded_shares(
   proof room_holds_whole_steps(recipients, total, step)
   proof scaling_keeps_order(total - total % step, amount, last.weight)
   proof scaling_keeps_order(amount, total, last.weight)
-  amounts = rounding.round_to_steps(dues, total, step)
+  rounded = rounding.round_to_steps(dues, total, step)
 
   shares = List.filled_by(entries.size, at => Share {
     recipient: recipients[at],
-    amount: amounts[at],
+    amount: rounded.amounts[at],
     exact: dues[at].exact,
     basis: entries[at].basis,
+    tied: rounded.tied_remainder == dues[at].exact.past_last_step(step),
   })
 
   prove every share in shares { share.follows(last, step) }
@@ -183,3 +190,7 @@ pub fn Share.has_extra_step(self) -> Bool {
 
   @amount > @exact.whole
 }
+
+// Whether the keys decided if this share got a leftover step: some share with exactly its remainder
+// won one, and some didn't. It doesn't look through the other shares.
+pub fn Share.is_tied(self) -> Bool { @tied }

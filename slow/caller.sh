@@ -23,7 +23,7 @@ fn report(total: Int, recipients: [Recipient], step: Int, key: Str) -> Text {
 
   split = splits.split(total, recipients, step) catch problem { return "{problem}" }
   share = split.share_of(key) else return "{split.amounts()} {split.derivations()}"
-  "{share.exact} {share.has_extra_step()} {split.explain()}"
+  "{share.exact} {share.has_extra_step()} {share.is_tied()} {split.explain()}"
 }
 
 fn main() { Console.print(report(100, [Recipient { key: "ann", weight: 1 }], 1, "ann")) }

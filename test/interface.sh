@@ -24,6 +24,7 @@ done
 stet doc splits.stet --quiet | sed -n 's/^pub fn \([A-Za-z_.]*\).*/\1/p' | LC_ALL=C sort > tmp/calls.txt
 diff - tmp/calls.txt <<END
 Share.has_extra_step
+Share.is_tied
 Split.amounts
 Split.derivations
 Split.explain

@@ -23,7 +23,7 @@ fn value_at(rate: Rate, weight: Int, allowed: [Int]) -> Int {
   (rate.amount * weight).clamp(allowed[0] * rate.per, allowed[allowed.size - 1] * rate.per)
 }
 
-data Expected { amounts: List<Int>, scaled_exact: List<Int>, scale: Int }
+data Expected { amounts: List<Int>, scaled_exact: List<Int>, scale: Int, ties: List<Bool> }
 
 fn expected(total: Int, recipients: [Recipient], step: Int) -> Expected? {
   allowed = recipients.map(who => allowed_amounts(who, step, who.floor + total + step))
@@ -38,7 +38,8 @@ fn expected(total: Int, recipients: [Recipient], step: Int) -> Expected? {
         List.filled_by(recipients.size, at => value_at(rate, recipients[at].weight, allowed[at]))
       if exact.sum() == min(total, room) * per {
         amounts = step_by_step(total, recipients, step, exact, per)
-        return Expected { amounts, scaled_exact: exact, scale: per }
+        ties = ties_among(amounts, step, exact, per)
+        return Expected { amounts, scaled_exact: exact, scale: per, ties }
       }
     }
   }
@@ -65,6 +66,17 @@ fn step_by_step(
   amounts
 }
 
+// Whether each remainder is among those that won a step, and also among those that didn't.
+fn ties_among(amounts: [Int], step: Int, exact: [Int], scale: Int) -> List<Bool> {
+  remainders = exact.map(value => value % (step * scale))
+  var won = List<Int>(), lost = List<Int>()
+  for at, remainder in remainders {
+    if amounts[at] * scale > exact[at] { won.push(remainder) } else { lost.push(remainder) }
+  }
+
+  remainders.map(remainder => won.has(remainder) and lost.has(remainder))
+}
+
 fn attempt(total: Int, recipients: [Recipient], step: Int) -> Split? {
   splits.split(total, recipients, step) catch _ { return none }
 }
@@ -78,6 +90,7 @@ fn agrees_with_model(total: Int, recipients: [Recipient], step: Int) -> Bool {
     exact = share.exact
     scaled = exact.denominator * exact.whole + exact.numerator
     if scaled * model.scale != exact.denominator * model.scaled_exact[at] { return false }
+    if share.is_tied() != model.ties[at] { return false }
   }
 
   split.amounts() == model.amounts and split.leftover == total - model.amounts.sum()
