@@ -49,15 +49,17 @@ pub fn Split.derivations(self) -> List<Text> {
   @shares.map(share => @derivation(share))
 }
 
-// Whether the sentence gives the share's key and amount, and its remainder if it has one.
+// Whether the sentence gives the share's key and amount, its remainder if it has one, and a tie
+// just if it's in one.
 pub spec fn Split.is_told_by(self, share: Share, sentence: Text) -> Bool {
   remainder = share.exact.past_last_step(@step)
+  ending = if share.is_tied() { ", in a tie that goes to the earlier key." } else { "." }
   sentence.starts_with("{request.printable(share.recipient.key)} gets {share.amount}: ")
     and if share.basis is :by_weight {
       if share.has_extra_step() {
-        sentence.ends_with(" remainder of {remainder} wins a leftover step.")
+        sentence.ends_with(" remainder of {remainder} wins a leftover step{ending}")
       } else if remainder.scaled() > 0 {
-        sentence.ends_with(" remainder of {remainder} wins no leftover step.")
+        sentence.ends_with(" remainder of {remainder} wins no leftover step{ending}")
       } else {
         sentence.ends_with(" = {share.exact}.")
       }
@@ -96,12 +98,13 @@ fn Split.offer_text(self, round: Int, who: Recipient, offered: Fraction) -> Text
 
 fn Split.rounding_text(self, share: Share) -> Text {
   remainder = share.exact.past_last_step(@step)
+  tie = if share.is_tied() { ", in a tie that goes to the earlier key" } else { "" }
   if share.has_extra_step() {
-    return ", and its remainder of {remainder} wins a leftover step"
+    return ", and its remainder of {remainder} wins a leftover step{tie}"
   }
 
   if remainder.whole == 0 and remainder.numerator == 0 { return "" }
-  ", and its remainder of {remainder} wins no leftover step"
+  ", and its remainder of {remainder} wins no leftover step{tie}"
 }
 
 fn floor_text(share: Share) -> Text {

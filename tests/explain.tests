@@ -51,8 +51,8 @@ test "it accounts for all that's kept out of the first round" {
 test "a remainder is all that's over a whole step" {
   pair = [Recipient { key: "bo", weight: 1 }, Recipient { key: "ann", weight: 1 }]
   expect splits.split(17, pair, step: 5).derivations() == [
-    "bo gets 5: round 1 offers 17 × 1/2 = 8 1/2, and its remainder of 3 1/2 wins no leftover step.",
-    "ann gets 10: round 1 offers 17 × 1/2 = 8 1/2, and its remainder of 3 1/2 wins a leftover step.",
+    "bo gets 5: round 1 offers 17 × 1/2 = 8 1/2, and its remainder of 3 1/2 wins no leftover step, in a tie that goes to the earlier key.",
+    "ann gets 10: round 1 offers 17 × 1/2 = 8 1/2, and its remainder of 3 1/2 wins a leftover step, in a tie that goes to the earlier key.",
   ]
 }
 

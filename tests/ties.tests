@@ -18,6 +18,13 @@ fn tied_keys(split: Split) -> List<Text> {
 test "everyone is tied in an equal split that doesn't come out even" {
   bill = splits.split(100, [who("cy", 1), who("ann", 1), who("bo", 1)])
   expect bill.amounts() == [33, 34, 33] and tied_keys(bill) == ["cy", "ann", "bo"]
+  expect bill.explain() == """
+    Splitting 100.
+    Round 1 divides 100 by a total weight of 3.
+    cy gets 33: round 1 offers 100 × 1/3 = 33 1/3, and its remainder of 1/3 wins no leftover step, in a tie that goes to the earlier key.
+    ann gets 34: round 1 offers 100 × 1/3 = 33 1/3, and its remainder of 1/3 wins a leftover step, in a tie that goes to the earlier key.
+    bo gets 33: round 1 offers 100 × 1/3 = 33 1/3, and its remainder of 1/3 wins no leftover step, in a tie that goes to the earlier key.
+    """
 }
 
 test "a larger or a smaller remainder isn't part of the tie" {
@@ -39,6 +46,9 @@ test "unequal weights can tie" {
   coins = splits.split(20, [who("a", 1), who("b", 3)], step: 10)
   expect coins.shares.map(share => "{share.exact}") == ["5", "15"]
   expect coins.amounts() == [10, 10] and tied_keys(coins) == ["a", "b"]
+  expect coins.derivations()[1]
+    == "b gets 10: round 1 offers 20 × 3/4 = 15, and its remainder of 5"
+      + " wins no leftover step, in a tie that goes to the earlier key."
 }
 
 test "a tie takes the whole remainder, and not just its fraction" {
@@ -49,6 +59,12 @@ test "a tie takes the whole remainder, and not just its fraction" {
 test "a share that's pinned or has no weight isn't tied" {
   capped = splits.split(10, [who("a", 1, cap: 3), who("b", 1), who("c", 1), who("d", 0)])
   expect capped.amounts() == [3, 4, 3, 0] and tied_keys(capped) == ["b", "c"]
+  expect capped.derivations() == [
+    "a gets 3: round 1 offers 10 × 1/3 = 3 1/3, so it's pinned at its cap of 3.",
+    "b gets 4: round 2 offers 7 × 1/2 = 3 1/2, and its remainder of 1/2 wins a leftover step, in a tie that goes to the earlier key.",
+    "c gets 3: round 2 offers 7 × 1/2 = 3 1/2, and its remainder of 1/2 wins no leftover step, in a tie that goes to the earlier key.",
+    "d gets 0: it has no weight.",
+  ]
 
   floored = splits.split(11, [who("a", 1, floor: 4), who("b", 1), who("c", 1)])
   expect floored.amounts() == [4, 4, 3] and tied_keys(floored) == ["b", "c"]

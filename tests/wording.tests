@@ -23,7 +23,23 @@ fn last_round(share: Share, split: Split) -> Int {
   if share.recipient.weight == 0 { -1 } else { split.rounds.size - 1 }
 }
 
-fn sentence(share: Share, round: Int, amount: Int, weight: i128, step: Int) -> Text {
+// Whether the last round, which divides this amount by this weight, leaves this remainder both to
+// someone who's rounded up and to someone who isn't.
+fn is_tie(remainder: i128, amount: Int, weight: i128, split: Split) -> Bool {
+  var has_won = false, has_lost = false
+  for share in split.shares {
+    if share.basis is not :by_weight { continue }
+    offered = i128(amount) * share.recipient.weight
+    rounded_down = offered / weight / split.step * split.step
+    if offered - rounded_down * weight != remainder { continue }
+    if share.amount > rounded_down { has_won = true } else { has_lost = true }
+  }
+
+  has_won and has_lost
+}
+
+fn sentence(share: Share, round: Int, amount: Int, weight: i128, split: Split) -> Text {
+  step = split.step
   who = share.recipient
   gets = "{who.key} gets {share.amount}: "
   floor =
@@ -44,7 +60,9 @@ fn sentence(share: Share, round: Int, amount: Int, weight: i128, step: Int) -> T
   remainder = offered - rounded_down * weight
   if remainder == 0 { return "{offer}." }
   wins = if share.amount > rounded_down { "a" } else { "no" }
-  "{offer}, and its remainder of {mixed_number(remainder, weight)} wins {wins} leftover step."
+  is_tied = is_tie(remainder, amount, weight, split)
+  tie = if is_tied { ", in a tie that goes to the earlier key" } else { "" }
+  "{offer}, and its remainder of {mixed_number(remainder, weight)} wins {wins} leftover step{tie}."
 }
 
 fn story(split: Split) -> List<Text> {
@@ -69,7 +87,7 @@ fn story(split: Split) -> List<Text> {
     }
   }
 
-  var sentences = split.shares.map(share => sentence(share, -1, 0, 1, step))
+  var sentences = split.shares.map(share => sentence(share, -1, 0, 1, split))
   for round in 0..split.rounds.size {
     gone = split.shares.filter(share => last_round(share, split) < round)
     free = split.shares.filter(share => last_round(share, split) >= round)
@@ -80,7 +98,7 @@ fn story(split: Split) -> List<Text> {
     lines.push("Round {round + 1} divides {amount} by a total weight of {weight}.")
     for at, share in split.shares {
       if last_round(share, split) == round {
-        sentences[at] = sentence(share, round, amount, weight, step)
+        sentences[at] = sentence(share, round, amount, weight, split)
       }
     }
   }
