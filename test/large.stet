@@ -23,6 +23,7 @@ fn main() {
     1,
   )
   run("a ladder of caps", Int.max_value(), ladder(), 1)
+  run_all_tied()
 }
 
 // Long keys that start alike and aren't in order, which makes ties slow to settle.
@@ -69,6 +70,24 @@ fn run(name: Str, total: Int, recipients: [Recipient], step: Int) {
 
   // A round looks at everyone, so a round for each pin would take quadratic time.
   check(split.rounds.size < 100, "there are few rounds")
+}
+
+// If telling whether a share is tied took a search, this would take quadratic time.
+fn run_all_tied() {
+  recipients = List.filled_by(count, at => Recipient { key: "k{at.zero_pad(7)}", weight: 1 })
+  start = Clock.monotonic()
+  split = splits.split(1_000_500_000, recipients)
+  story = split.explain()
+  Console.print("all tied: split and explained in {(Clock.monotonic() - start).ms()} ms")
+
+  ending = "leftover step, in a tie that goes to the earlier key."
+  check(split.shares.all(share => share.is_tied()), "everyone is tied")
+  check(story.count(ending) == count, "the explanation tells of every tie")
+  for at, sentence in split.derivations() {
+    wins = at < count / 2
+    check(split.shares[at].amount == if wins { 1001 } else { 1000 }, "the earlier keys win")
+    check(sentence.ends_with(" wins {if wins { "a" } else { "no" }} {ending}"), "each is told why")
+  }
 }
 
 // Whether the share is within its limits, and within a step of what the last round's rate gives it.
