@@ -55,6 +55,7 @@ pub spec fn Split.is_told_by(self, share: Share, sentence: Text) -> Bool {
   remainder = share.exact.past_last_step(@step)
   ending = if share.is_tied() { ", in a tie that goes to the earlier key." } else { "." }
   sentence.starts_with("{request.printable(share.recipient.key)} gets {share.amount}: ")
+    and sentence.ends_with(" key.") == share.is_tied()
     and if share.basis is :by_weight {
       if share.has_extra_step() {
         sentence.ends_with(" remainder of {remainder} wins a leftover step{ending}")
@@ -68,13 +69,18 @@ pub spec fn Split.is_told_by(self, share: Share, sentence: Text) -> Bool {
 
 fn Split.derivation(self, share: Share) -> Text {
   proved require @shares.has(share)
-  claim @is_told_by(share, result)
+  claim @is_told_by(share, result) by { cases share.is_tied() }
 
-  "{request.printable(share.recipient.key)} gets {share.amount}: {@reason_for(share)}."
+  proof only_remainders_tie(self, share)
+  tie = if share.is_tied() { ", in a tie that goes to the earlier key" } else { "" }
+  "{request.printable(share.recipient.key)} gets {share.amount}: {@reason_for(share)}{tie}."
 }
 
 fn Split.reason_for(self, share: Share) -> Text {
   proved require @shares.has(share)
+
+  // So no reason can pass for the words about a tie.
+  claim not result.ends_with("y")
 
   proof pins_are_real(self, share)
   who = share.recipient
@@ -98,13 +104,12 @@ fn Split.offer_text(self, round: Int, who: Recipient, offered: Fraction) -> Text
 
 fn Split.rounding_text(self, share: Share) -> Text {
   remainder = share.exact.past_last_step(@step)
-  tie = if share.is_tied() { ", in a tie that goes to the earlier key" } else { "" }
   if share.has_extra_step() {
-    return ", and its remainder of {remainder} wins a leftover step{tie}"
+    return ", and its remainder of {remainder} wins a leftover step"
   }
 
   if remainder.whole == 0 and remainder.numerator == 0 { return "" }
-  ", and its remainder of {remainder} wins no leftover step{tie}"
+  ", and its remainder of {remainder} wins no leftover step"
 }
 
 fn floor_text(share: Share) -> Text {

@@ -36,6 +36,15 @@ pub proof fn lookups_find_the_share(total: Int, recipients: [Recipient], step: I
   }
 }
 
+// Of two who are told of a tie, the one who lost had the same remainder and really has the later
+// key.
+pub proof fn ties_go_to_the_earlier_key(split: Split, winner: Share, loser: Share) {
+  require split.shares.has(winner), winner.is_tied(), winner.has_extra_step()
+  require split.shares.has(loser), loser.is_tied(), not loser.has_extra_step()
+  claim winner.exact.remainder(split.step) == loser.exact.remainder(split.step)
+  claim winner.recipient.key < loser.recipient.key
+}
+
 // Reordering the recipients changes neither whether they're refused, nor anyone's amount.
 pub proof fn order_is_ignored(
   total: Int,
@@ -58,7 +67,8 @@ pub proof fn order_is_ignored(
   }
 }
 
-// Nor does it change the rounds, or any part of a share: its exact value, its basis or its pin.
+// Nor does it change the rounds, or any part of a share: its exact value, its basis, its pin or
+// whether it's tied.
 pub proof fn order_changes_no_derivation(
   total: Int,
   recipients: [Recipient],

@@ -32,6 +32,11 @@ pub fn round_to_steps(dues: [Due], total: Int, step: Step) -> Rounded {
     }
   }
 
+  claim every due in dues {
+    (result.tied_remainder == due.exact.past_last_step(step))
+      == due.is_tied_among(dues, result.amounts, step)
+  }
+
   var amounts = dues.map(due => rounded_down(due.exact, step))
   spec floors = amounts
   proof remainders_cover_spare_steps(dues, floors, total, step)
@@ -57,12 +62,26 @@ pub fn round_to_steps(dues: [Due], total: Int, step: Step) -> Rounded {
     amounts[queue[place]] += step
   }
 
+  prove every due in dues {
+    due.is_tied_among(dues, amounts, step)
+      == is_across_cut(due.exact.remainder(step), queue, dues, step, spare_steps)
+  } by {
+    ties_are_across_cut(due, queue, dues, amounts, step, spare_steps)
+  }
+
   Rounded { amounts, tied_remainder: tied_remainder(queue, dues, step, spare_steps) }
 }
 
 // Equal remainders stand together in the queue, so a tie takes in the last winner and the first
 // loser.
 fn tied_remainder(queue: [Int], dues: [Due], step: Step, winners: Int) -> Fraction? {
+  proved require 0 <= winners <= queue.size and every at in queue { 0 <= at < dues.size }
+  proved require every due in dues { due.exact.denominator == denominator_of(dues) }
+  claim every due in dues {
+    (result == due.exact.past_last_step(step))
+      == is_across_cut(due.exact.remainder(step), queue, dues, step, winners)
+  }
+
   if winners == 0 or winners == queue.size { return none }
 
   last_won = dues[queue[winners - 1]].exact.past_last_step(step)
@@ -97,4 +116,16 @@ pub spec fn Due.outranks(self, other: Due, step: Int) -> Bool {
   mine = @exact.remainder(step)
   theirs = other.exact.remainder(step)
   mine > theirs or (mine == theirs and @key < other.key)
+}
+
+// Whether this has the remainder of one that's rounded up to its amount, and of one that isn't.
+pub spec fn Due.is_tied_among(self, dues: [Due], amounts: [Int], step: Int) -> Bool {
+  mine = @exact.remainder(step)
+  amounts.size == dues.size
+    and (any at, due in dues {
+      due.exact.remainder(step) == mine and amounts[at] > due.exact.whole
+    })
+    and any at, due in dues {
+      due.exact.remainder(step) == mine and amounts[at] <= due.exact.whole
+    }
 }

@@ -57,3 +57,14 @@ pub spec fn Share.outranks(self, other: Share, step: Int) -> Bool {
   theirs = other.exact.remainder(step)
   mine > theirs or (mine == theirs and @recipient.key < other.recipient.key)
 }
+
+// Whether this share's remainder is that of one that won a leftover step, and of one that didn't.
+pub spec fn Share.is_tied_among(self, shares: [Share], step: Int) -> Bool {
+  mine = @exact.remainder(step)
+  (any other in shares {
+    other.exact.remainder(step) == mine and other.has_extra_step()
+  })
+    and any other in shares {
+      other.exact.remainder(step) == mine and not other.has_extra_step()
+    }
+}

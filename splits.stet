@@ -76,6 +76,8 @@ pub type Split {
       }
     }
   }
+  // A share is said to be tied exactly when its remainder both won a step and didn't.
+  claim every share in @shares { share.is_tied() == share.is_tied_among(@shares, @step) }
 
 pub Split is Equal
 
@@ -139,6 +141,8 @@ fn rounded_shares(
     }
   }
 
+  claim every share in result { share.is_tied() == share.is_tied_among(result, step) }
+
   dues = List.filled_by(entries.size, at => Due {
     key: recipients[at].key,
     exact: entries[at].exact(last),
@@ -161,6 +165,10 @@ fn rounded_shares(
   prove every share in shares { share.follows(last, step) }
   prove every share in shares { allows(share.recipient, share.amount, step) } by {
     rounding_keeps_limits(share, last, step)
+  }
+
+  prove every at, share in shares { share.is_tied() == share.is_tied_among(shares, step) } by {
+    shares_tie_as_dues_do(shares, dues, rounded.amounts, step, at)
   }
 
   shares

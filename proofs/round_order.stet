@@ -130,6 +130,34 @@ proof fn stops_no_sooner(a: Split, b: Split) {
   }
 }
 
+spec fn are_alike_but_for_ties(x: Share, y: Share) -> Bool {
+  x.recipient == y.recipient and x.amount == y.amount and x.exact == y.exact and x.basis == y.basis
+}
+
+spec fn agree_but_for_ties(a: Split, b: Split) -> Bool {
+  every x in a.shares {
+    every y in b.shares {
+      if x.recipient.key == y.recipient.key { are_alike_but_for_ties(x, y) }
+    }
+  }
+}
+
+// The winner and the loser who make a tie in one split are in the other too.
+proof fn tie_carries_over(a: Split, b: Split, x: Share, y: Share) {
+  require are_rivals(a, b), agree_but_for_ties(a, b)
+  require a.shares.has(x), b.shares.has(y), x.exact == y.exact
+  claim if x.is_tied() { y.is_tied() }
+
+  permutation_has_same_items(splits.recipients_of(a.shares), splits.recipients_of(b.shares))
+  prove every share in a.shares {
+    any other in b.shares { are_alike_but_for_ties(share, other) }
+  } by {
+    prove splits.recipients_of(b.shares).has(share.recipient)
+  }
+
+  prove if x.is_tied_among(a.shares, a.step) { y.is_tied_among(b.shares, a.step) }
+}
+
 proof fn only_one_record_fits(a: Split, b: Split) {
   require are_rivals(a, b)
   claim a.rounds == b.rounds and have_the_same_shares(a, b)
@@ -142,10 +170,19 @@ proof fn only_one_record_fits(a: Split, b: Split) {
   only_one_split_fits(a, b)
   prove every x in a.shares {
     every y in b.shares {
-      if x.recipient.key == y.recipient.key { x == y }
+      if x.recipient.key == y.recipient.key { are_alike_but_for_ties(x, y) }
     }
   } by {
     prove splits.recipients_of(b.shares).has(x.recipient)
     equal_fractions_have_equal_parts(x.exact, y.exact)
+  }
+
+  prove every x in a.shares {
+    every y in b.shares {
+      if x.recipient.key == y.recipient.key { x == y }
+    }
+  } by {
+    tie_carries_over(a, b, x, y)
+    tie_carries_over(b, a, y, x)
   }
 }

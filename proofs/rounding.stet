@@ -1,5 +1,5 @@
 // Why there's a remainder for every spare step: the remainders add up to at least the spare steps,
-// and each is less than one.
+// and each is less than one. And why the last winner and the first loser are enough to find a tie.
 
 part of rounding
 
@@ -73,5 +73,46 @@ proof fn winners_have_remainders(queue: [Int], dues: [Due], step: Int, winners: 
       sum_bounds(queue[place..], at => remainder_at(dues, at, step), 0, 0)
       scaling_keeps_order(place, winners, one_step)
     }
+  }
+}
+
+// Whether the last winner and the first loser both have this remainder.
+spec fn is_across_cut(remainder: Int, queue: [Int], dues: [Due], step: Int, winners: Int) -> Bool {
+  0 < winners < queue.size
+    and remainder_at(dues, queue[winners - 1], step) == remainder
+    and remainder_at(dues, queue[winners], step) == remainder
+}
+
+// Remainders never rise along the queue, so all who stand between two equal ones have it too.
+proof fn ties_are_across_cut(
+  due: Due,
+  queue: [Int],
+  dues: [Due],
+  amounts: [Int],
+  step: Int,
+  winners: Int,
+) {
+  require is_ranked(queue, dues, step), every at in 0..dues.size { queue.has(at) }
+  require amounts.size == dues.size
+  require every place, at in queue { (amounts[at] > dues[at].exact.whole) == (place < winners) }
+
+  spec mine = due.exact.remainder(step)
+
+  claim due.is_tied_among(dues, amounts, step) == is_across_cut(mine, queue, dues, step, winners)
+
+  prove every at in 0..dues.size {
+    if amounts[at] > dues[at].exact.whole {
+      winners > 0
+        and if winners <= queue.size {
+          remainder_at(dues, at, step) >= remainder_at(dues, queue[winners - 1], step)
+        }
+    } else {
+      winners < queue.size
+        and if winners >= 0 {
+          remainder_at(dues, at, step) <= remainder_at(dues, queue[winners], step)
+        }
+    }
+  } by {
+    prove queue.has(at)
   }
 }

@@ -52,3 +52,13 @@ proof fn rounding_keeps_limits(share: Share, rate: Division, step: Int) {
     scaling_keeps_order(share.amount - step, who.highest(step), rate.weight)
   }
 }
+
+// The shares have the dues' exact values and amounts, so they have the same ties.
+proof fn shares_tie_as_dues_do(shares: [Share], dues: [Due], amounts: [Int], step: Int, at: Int) {
+  require shares.size == dues.size, amounts.size == dues.size, 0 <= at < dues.size
+  require every other, share in shares {
+    share.exact == dues[other].exact and share.amount == amounts[other]
+  }
+
+  claim shares[at].is_tied_among(shares, step) == dues[at].is_tied_among(dues, amounts, step)
+}
