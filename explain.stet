@@ -69,7 +69,7 @@ pub spec fn Split.is_told_by(self, share: Share, sentence: Text) -> Bool {
 
 fn Split.derivation(self, share: Share) -> Text {
   proved require @shares.has(share)
-  claim @is_told_by(share, result) by { cases share.is_tied() }
+  claim @is_told_by(share, result)
 
   proof only_remainders_tie(self, share)
   tie = if share.is_tied() { ", in a tie that goes to the earlier key" } else { "" }

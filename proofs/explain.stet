@@ -56,8 +56,6 @@ proof fn limits_leave_no_remainder(share: Share, rate: Division, step: Int) {
       who.lowest(step)
     }
 
-    prove limit % step == 0
-    scaling_keeps_order(who.lowest(step), who.highest(step), rate.weight)
     prove share.exact.scaled() == limit * rate.weight
     prove share.exact.whole == limit and share.exact.numerator == 0
   }

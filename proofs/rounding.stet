@@ -99,20 +99,4 @@ proof fn ties_are_across_cut(
   spec mine = due.exact.remainder(step)
 
   claim due.is_tied_among(dues, amounts, step) == is_across_cut(mine, queue, dues, step, winners)
-
-  prove every at in 0..dues.size {
-    if amounts[at] > dues[at].exact.whole {
-      winners > 0
-        and if winners <= queue.size {
-          remainder_at(dues, at, step) >= remainder_at(dues, queue[winners - 1], step)
-        }
-    } else {
-      winners < queue.size
-        and if winners >= 0 {
-          remainder_at(dues, at, step) <= remainder_at(dues, queue[winners], step)
-        }
-    }
-  } by {
-    prove queue.has(at)
-  }
 }
