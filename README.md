@@ -28,6 +28,15 @@ fn main() {
   )
   Console.print("{coins.amounts()}, and {coins.leftover} over")
 
+  // If equal remainders can't all win a step, the keys decide, and those shares say so.
+  bill = splits.split(100, [
+    Recipient { key: "cy", weight: 1 },
+    Recipient { key: "ann", weight: 1 },
+    Recipient { key: "bo", weight: 1 },
+  ])
+  Console.print("{bill.shares.map(share => share.is_tied())}")
+  for sentence in bill.derivations() { Console.print(sentence) }
+
   _ = splits.split(5, [Recipient { key: "a", weight: 1, floor: 6 }]) catch problem {
     Console.print("{problem}")
   }
@@ -44,6 +53,10 @@ bo gets 331: round 3 offers 551 × 3/5 = 330 3/5, and its remainder of 3/5 wins 
 cy gets 220: round 3 offers 551 × 2/5 = 220 2/5, and its remainder of 2/5 wins no leftover step.
 di gets 149: round 2 offers 700 × 1/6 = 116 2/3, so it's pinned at its floor of 149.
 [50, 50], and 3 over
+[true, true, true]
+cy gets 33: round 1 offers 100 × 1/3 = 33 1/3, and its remainder of 1/3 wins no leftover step, in a tie that goes to the earlier key.
+ann gets 34: round 1 offers 100 × 1/3 = 33 1/3, and its remainder of 1/3 wins a leftover step, in a tie that goes to the earlier key.
+bo gets 33: round 1 offers 100 × 1/3 = 33 1/3, and its remainder of 1/3 wins no leftover step, in a tie that goes to the earlier key.
 the floors need 6, but the total is only 5
 ```
 demo/main.stet has more, and `stet run demo/main.stet` builds and runs it.
@@ -57,10 +70,18 @@ demo/main.stet has more, and `stet run demo/main.stet` builds and runs it.
 3. Exact values are rounded down to whole steps, and the steps that are left go to the largest
    remainders. A tie goes to the key that's first in byte order, so "10" comes before "9".
 
+A share is *tied* when its remainder is exactly that of a share that won a leftover step, and also of
+one that didn't. So equal remainders that all win, or all lose, aren't tied. A remainder is all that's
+over a whole step, and not just the fraction.
+
+**Exact values come from the limits as step 1 moved them,** so a share may be more than a step from
+what the limits as given would offer. For 100 in steps of 10, weights of 11, 11, 69 and 9, and floors
+of 11 on the first two, the shares are 20, 20, 50 and 10. The limits as given would offer the third 69.
+
 The total, weights and limits may be any Ints from 0 up, and keys have to differ. Time depends on
-the keys and the limits. On one 4-core machine, built by `stet build`, `split` took 0.7 to 2 s for
-a million recipients with keys of 25 bytes. test/large.stet prints those times, and peaked at about
-510 MB.
+the keys and the limits. On one 4-core machine, built by `stet build`, `split` took 1 to 4 s for
+a million recipients with keys of 25 bytes. Splitting and explaining for a million tied recipients with
+short keys took about 1 s. test/large.stet prints those times, and peaked at about 630 MB.
 
 A key may be any text. Where it's printed, a control character, a line separator or a mark that
 changes the text's direction is written as its code, such as `\u{a}`, so a key can't add or hide a
@@ -71,7 +92,7 @@ line. Nothing is escaped for HTML.
 | `split(total, recipients, step = 1)` | Returns a `Split`, or fails with a `Problem`, which you can match or print |
 | `Recipient` | `key`, `weight`, and optionally `floor` and `cap` |
 | `Split` | `shares` and `amounts()`, in the order that you gave, `leftover` and `rounds`. `share_of(key)` looks through them all, so loop over `shares` to visit every one. `derivations()` has a sentence for each share, and `explain()` the whole story |
-| `Share` | `recipient`, `amount`, `exact`, `has_extra_step()`, and a `basis` of `:by_weight`, `:at_floor(pin)`, `:at_cap(pin)` or `:no_weight` |
+| `Share` | `recipient`, `amount`, `exact`, `has_extra_step()`, `is_tied()`, and a `basis` of `:by_weight`, `:at_floor(pin)`, `:at_cap(pin)` or `:no_weight`. `is_tied()` just reads the field `tied`, and doesn't look through the other shares |
 | `Pin` | The `round` that pinned a share, as an index into `rounds`, and what it `offered` |
 | `Division` | A round's `amount`, and the `weight` of those it's divided among |
 | `Fraction` | `whole + numerator / denominator`, which is put in lowest terms only when it's printed. `==` compares the parts, so 1/2 isn't 2/4 |
@@ -87,6 +108,8 @@ For every input to `split`:
 - Every share is less than one step from its exact value.
 - Nobody who's rounded down has a larger remainder than someone who's rounded up, or the same
   remainder and an earlier key.
+- `is_tied()` is true exactly when a share is tied, and never if it's pinned, or has no weight or no
+  remainder. A tied share that won has the same remainder as any that lost, and an earlier key.
 - `rounds` and each `Pin` are a true record of step 2. A round divides what earlier pins left by the
   weight of the others, and pins just those on the side that's out by more, or the floors in a tie.
   A pin has its round and that round's offer. Every round but the last pins someone.
@@ -95,12 +118,14 @@ For every input to `split`:
   exact value.
 - `derivations()` has a sentence for each share, in order, that begins with its key and amount,
   unless the key has a character that's printed as a code. If the share was set by weight and has a
-  remainder, the sentence ends with that remainder and whether it won a step.
+  remainder, the sentence ends with that remainder and whether it won a step, followed by the words
+  about a tie if it's tied. No other sentence ends with those words.
 - A well-formed request is refused only if no amounts within step 1's limits could satisfy it. A
   `Problem` is always true of the request, and of several it's the first in the order that NOTES.md
   gives.
-- Reordering the recipients changes nobody's amount, exact value, basis or sentence. Nor does it
-  change the rounds, the leftover, whether the request is refused, or the `Problem`.
+- Reordering the recipients changes nobody's amount, exact value, basis or sentence, or whether
+  they're tied. Nor does it change the rounds, the leftover, whether the request is refused, or the
+  `Problem`.
 
 Every call ends, and doesn't panic or overflow, given enough memory. That includes `explain()`,
 `derivations()`, and printing a `Fraction` or a `Problem`.
@@ -121,6 +146,7 @@ Every call ends, and doesn't panic or overflow, given enough memory. That includ
 - That a key's unsafe characters are printed as codes (tests/keys.tests).
 - That reordering changes only the order of `explain()`'s lines (tests/order.tests).
 - That there are under 100 rounds, on four samples of a million recipients, one of which is made to
-  need many (test/large.stet). No test limits time or memory.
+  need many (test/large.stet). That script also splits and explains for a million who are all tied.
+  No test limits time or memory.
 
-Amounts, exact values and refusals are also compared with a slow model, in tests/model.tests.
+Amounts, exact values, ties and refusals are also compared with a slow model, in tests/model.tests.
