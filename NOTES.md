@@ -9,16 +9,30 @@ None.
 2. Nobody gets less than their floor, more than their cap, or a part of a step.
 3. Everyone is paid at the same rate for their weight, unless that rate would break their limit.
 4. Every share is less than one step from its exact value.
-5. Leftover steps go to the largest remainders, and a tie goes to the earlier key.
-6. Reordering the recipients changes no share, derivation or refusal, nor who is tied.
+5. A split's leftover steps go to the largest remainders, and a tie goes to the earlier key.
+6. Reordering the recipients changes no share, installment, derivation or refusal, nor who is tied.
 7. A split is refused only if its input is invalid or its limits can't be met, and the refusal says
    why.
 8. A derivation is true: its rounds, pins and remainder are the ones that gave the share. No key can
    add a line to an explanation or a refusal, or hide one.
-9. No request makes the package panic or hang, in splitting or in explaining.
+9. No request or payment makes the package panic or hang, in splitting, paying or explaining.
 10. A share is said to be tied, by its sentence and by `is_tied()`, exactly when its remainder is that
     of a share that won a leftover step, and also of one that didn't. The remainder is all that's over
     a whole step. A share that's pinned, or has no weight or no remainder, is never tied.
+11. After every payment, the running totals and what's held add up to the payments, and each running
+    total is whole steps and less than one step from its due.
+12. No payment takes anything back, or takes anyone past their share. Once the total is in, everyone
+    has exactly their share.
+13. A payment first raises each running total to its due, rounded down to a whole step. The paid steps
+    that remain go one each to those still below their due, first to whoever's next step falls due
+    soonest, and a tie goes to the earlier key.
+14. An installment is said to be tied exactly when its recipient was still below its due, and its
+    next step is due at the same point as one that this payment paid early and one that it left
+    waiting.
+15. A payment is refused only if it's negative or more than is still to come, and then it changes
+    nothing.
+16. The same split and payments always give the same answers. A payment's time doesn't grow with its
+    amount, or with how many came before.
 
 ## Other rules
 - A negative total is refused. For a refund, split the size of it and negate the shares.
@@ -40,3 +54,8 @@ None.
   key, a recipient's own numbers, the floors together, the caps together. Among recipients it's the
   one with the earliest key. Of one recipient's faults it's the first of: its weight, its floor, a
   floor above its cap, no multiple of the step between them.
+- What's still to come counts the split's leftover, so the last payment leaves just that held.
+- Floors and caps act on installments only through the shares. So a floor isn't paid first, and a
+  running total may be below it until the total is in.
+- A tie belongs to the payment that settled it. One that pays no step early, such as a payment of 0,
+  has no ties, and says of those who were paid early before that they're already ahead.
