@@ -12,9 +12,10 @@ pub module
 must not panic
 must terminate
 
-part explain, share_rules, proofs/splits, proofs/explain
+part explain, payout, share_rules, proofs/splits, proofs/explain
 
 import ./fraction
+import ./pacing { Account, Progress }
 import ./pinning { Entry }
 import ./request
 import ./rounding { Due }

@@ -1,0 +1,120 @@
+// Pays splits out in installments, in cases that were worked out by hand.
+
+import splits { Payment, Payout, Recipient }
+
+const largest = Int.max_value()
+
+fn who(key: Str, weight: Int, floor: Int = 0, cap: Int? = none) -> Recipient {
+  Recipient { key, weight, floor, cap }
+}
+
+fn running_totals(payment: Payment) -> List<Int> {
+  payment.installments.map(installment => installment.running_total)
+}
+
+test "twelve equal payments among three equals don't drift" {
+  var payout = splits.split(120_000, [who("cy", 1), who("ann", 1), who("bo", 1)]).payout()
+  for quarter in 1..=4 {
+    first = payout.pay(10_000)
+    second = payout.pay(10_000)
+    third = payout.pay(10_000)
+    expect first.amounts() == [3333, 3334, 3333]
+    expect second.amounts() == [3333, 3333, 3334]
+    expect third.amounts() == [3334, 3333, 3333]
+    expect running_totals(third) == List.filled(3, quarter * 10_000)
+  }
+}
+
+test "nothing is taken back where splitting the running total would" {
+  var payout = splits.split(14, [who("a", 6), who("b", 6), who("c", 2)]).payout()
+  first = payout.pay(10)
+  second = payout.pay(1)
+  third = payout.pay(3)
+  expect first.amounts() == [5, 4, 1]
+  expect second.amounts() == [0, 1, 0] and running_totals(second) == [5, 5, 1]
+  expect second.installments.map(each => "{each.due}") == ["4 5/7", "4 5/7", "1 4/7"]
+  expect third.amounts() == [1, 1, 1]
+}
+
+test "the step that falls due soonest is paid before a larger remainder" {
+  recipients = [who("a", 9), who("b", 9), who("c", 1), who("d", 1), who("e", 1)]
+  var payout = splits.split(21, recipients).payout()
+  first = payout.pay(13)
+  second = payout.pay(1)
+  third = payout.pay(7)
+  expect first.amounts() == [6, 6, 1, 0, 0]
+  expect second.amounts() == [0, 0, 0, 1, 0]
+  expect third.amounts() == [3, 3, 0, 0, 1]
+}
+
+// The shares are 30, 60, 10 and 0.
+fn payout_with_limits() -> Payout {
+  recipients = [who("a", 1, cap: 30), who("b", 1), who("c", 0, floor: 10), who("d", 0)]
+  splits.split(103, recipients, step: 5).payout()
+}
+
+test "less than a step is held, and limits act only through the shares" {
+  var payout = payout_with_limits()
+  first = payout.pay(3)
+  expect first.amounts() == [0, 0, 0, 0] and first.held == 3 and first.to_come == 100
+  expect first.installments.map(each => each.share) == [30, 60, 10, 0]
+
+  second = payout.pay(24)
+  expect second.amounts() == [10, 15, 0, 0] and second.held == 2 and second.to_come == 76
+
+  nothing = payout.pay(0)
+  expect nothing.amounts() == [0, 0, 0, 0] and nothing.held == 2
+
+  expect payout.pay(-1) fails :negative_payment(-1)
+  expect payout.pay(77) fails :payment_too_large(77, 76)
+
+  last = payout.pay(76)
+  expect last.amounts() == [20, 45, 10, 0] and last.held == 3 and last.to_come == 0
+  expect payout.pay(1) fails :payment_too_large(1, 0)
+}
+
+fn refusal(edit payout: Payout, payment: Int) -> Text {
+  _ = payout.pay(payment) catch problem { return "{problem}" }
+  "it isn't refused"
+}
+
+test "a refusal gives its numbers, and changes nothing" {
+  var payout = payout_with_limits()
+  _ = payout.pay(27)
+  before = payout
+  expect refusal(edit payout, -1) == "the payment is -1, and can't be negative"
+  expect refusal(edit payout, 77) == "the payment is 77, but only 76 is still to come"
+  expect payout.pay(Int.min_value()) fails :negative_payment(Int.min_value())
+  expect payout.pay(largest) fails :payment_too_large(largest, 76)
+  expect payout == before
+}
+
+test "a total that's less than a step is all held" {
+  var alone = splits.split(3, [who("a", 1)], step: 5).payout()
+  payment = alone.pay(3)
+  expect payment.amounts() == [0] and payment.held == 3 and "{payment.installments[0].due}" == "0"
+
+  var nobody = splits.split(3, [], step: 5).payout()
+  unclaimed = nobody.pay(3)
+  expect unclaimed.installments.is_empty() and unclaimed.held == 3 and unclaimed.to_come == 0
+}
+
+test "the largest Int is paid out exactly" {
+  var payout = splits.split(largest, [who("a", largest - 1), who("b", 1)]).payout()
+  first = payout.pay(1)
+  second = payout.pay(largest - 2)
+  expect first.amounts() == [1, 0]
+  expect second.amounts() == [largest - 2, 0]
+  expect payout.pay(largest) fails :payment_too_large(largest, 1)
+  expect payout.pay(1).amounts() == [0, 1]
+}
+
+test "365000 payments of 1 go round in the same order" {
+  var payout = splits.split(365_000, [who("a", 5), who("b", 3), who("c", 2)]).payout()
+  turns = [0, 1, 0, 2, 0, 1, 0, 1, 0, 2]
+  for count in 0..365_000 {
+    expect payout.pay(1).amounts() == List.filled_by(3, at => Int(at == turns[count % 10]))
+  }
+
+  expect running_totals(payout.pay(0)) == [182_500, 109_500, 73_000]
+}
