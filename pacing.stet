@@ -12,7 +12,8 @@ pub data Account { key: Text, share: Int, running_total: Int } where 0 <= runnin
 // amount paid at which its next step falls due.
 pub type Standing = no_share | at_due | already_ahead | paid_early(Fraction) | waiting(Fraction)
 
-// What one recipient gets of one payment. The running total includes this amount.
+// What one recipient gets of one payment. The running total includes this amount, and `tied` is
+// what `is_tied()` answers.
 pub data Installment {
   key: Text,
   share: Int,
@@ -20,29 +21,40 @@ pub data Installment {
   running_total: Int,
   due: Fraction,
   standing: Standing,
+  tied: Bool,
 }
 
 // An account partway through a payment: what it `had`, and that `raised` to the whole steps of its
 // due.
 data Position { key: Str, share: Int, had: Int, raised: Int }
 
+// Where the spare steps ran out, among those who are below their due. It's a tie if the first who
+// waits has its next step due at the same point as the last who's paid early.
+data Cut { last_early: Position, is_tie: Bool }
+
 // Returns an installment for each account, in the same order, that brings them up to this progress.
 pub fn installments_for(accounts: [Account], progress: Progress) -> List<Installment> {
   positions = accounts.map(account => account.position(progress))
-  last_early = last_paid_early(positions, progress)
-  positions.map(position => position.installment(progress, last_early))
+  cut = find_cut(positions, progress)
+  positions.map(position => position.installment(progress, cut))
 }
 
-// The steps that remain go to those whose next steps fall due soonest, and this is the last of
-// them. Largest remainders would spend a step on someone who can wait, and have none when it's
-// needed.
-fn last_paid_early(positions: [Position], progress: Progress) -> Position? {
-  spare_steps = (progress.paid - positions.sum(position => position.raised)) / progress.step
+// Whether the keys decided if this recipient's next step was paid early: of the steps that are due
+// at exactly that point, this payment paid one early and left one waiting.
+pub fn Installment.is_tied(self) -> Bool { @tied }
+
+// Spare steps go to those whose next steps fall due soonest. Largest remainders would spend one on
+// someone who can wait, and have none when it's needed. With no spare steps, there's no cut.
+fn find_cut(positions: [Position], progress: Progress) -> Cut? {
+  step = progress.step
+  spare_steps = (progress.paid - positions.sum(position => position.raised)) / step
   if spare_steps == 0 { return none }
 
   var queue = positions.filter(position => position.is_below_due(progress))
-  queue.sort_with((a, b) => a.comes_before(b, progress.step))
-  queue[spare_steps - 1]
+  queue.sort_with((a, b) => a.comes_before(b, step))
+  last_early = queue[spare_steps - 1]
+  is_tie = queue.get(spare_steps) is some(next) and next.falls_due_with(last_early, step)
+  Cut { last_early, is_tie }
 }
 
 fn Account.position(self, progress: Progress) -> Position {
@@ -56,8 +68,8 @@ fn Progress.due_for(self, share: Int) -> Fraction {
   portion(@paid, share, @whole)
 }
 
-fn Position.installment(self, progress: Progress, last_early: Position?) -> Installment {
-  standing = @standing(progress, last_early)
+fn Position.installment(self, progress: Progress, cut: Cut?) -> Installment {
+  standing = @standing(progress, cut)
   running_total = if standing is :paid_early(_) { @raised + progress.step } else { @raised }
   Installment {
     key: @key,
@@ -66,17 +78,25 @@ fn Position.installment(self, progress: Progress, last_early: Position?) -> Inst
     running_total,
     due: progress.due_for(@share),
     standing,
+    tied: @is_below_due(progress) and @is_tied_at(cut, progress.step),
   }
 }
 
-fn Position.standing(self, progress: Progress, last_early: Position?) -> Standing {
+fn Position.standing(self, progress: Progress, cut: Cut?) -> Standing {
   if @share == 0 { return :no_share }
   if @lead(progress) == 0 { return :at_due }
   if @lead(progress) > 0 { return :already_ahead }
 
   due_at = portion(progress.whole, @raised + progress.step, @share)
-  is_early = last_early is some(last) and not last.comes_before(self, progress.step)
-  if is_early { :paid_early(due_at) } else { :waiting(due_at) }
+  if @makes(cut, progress.step) { :paid_early(due_at) } else { :waiting(due_at) }
+}
+
+fn Position.makes(self, cut: Cut?, step: Int) -> Bool {
+  cut is some(found) and not found.last_early.comes_before(self, step)
+}
+
+fn Position.is_tied_at(self, cut: Cut?, step: Int) -> Bool {
+  cut is some(found) and found.is_tie and @falls_due_with(found.last_early, step)
 }
 
 fn Position.is_below_due(self, progress: Progress) -> Bool { @lead(progress) < 0 }
@@ -88,7 +108,15 @@ fn Position.lead(self, progress: Progress) -> i128 {
 
 // Whether this one's next step falls due sooner, or at the same point and it has the earlier key.
 fn Position.comes_before(self, other: Position, step: Int) -> Bool {
-  mine = (i128(@raised) + step) * other.share
-  theirs = (i128(other.raised) + step) * @share
-  mine < theirs or (mine == theirs and @key < other.key)
+  delay = @delay_after(other, step)
+  delay < 0 or (delay == 0 and @key < other.key)
+}
+
+fn Position.falls_due_with(self, other: Position, step: Int) -> Bool {
+  @delay_after(other, step) == 0
+}
+
+// How much later this one's next step falls due than the other's, scaled to keep it whole.
+fn Position.delay_after(self, other: Position, step: Int) -> i128 {
+  (i128(@raised) + step) * other.share - (i128(other.raised) + step) * @share
 }

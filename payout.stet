@@ -2,9 +2,6 @@
 
 part of splits
 
-pub type Installment = pacing.Installment
-pub type Standing = pacing.Standing
-
 pub type PaymentProblem = negative_payment(Int) | payment_too_large(payment: Int, to_come: Int)
 
 pub PaymentProblem is Shown {

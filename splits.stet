@@ -26,6 +26,8 @@ pub type Fraction = fraction.Fraction
 pub type Division = pinning.Division
 pub type Basis = pinning.Basis
 pub type Pin = pinning.Pin
+pub type Installment = pacing.Installment
+pub type Standing = pacing.Standing
 
 // What one recipient gets, and how that was reached. The amount is the exact value, rounded to the
 // multiple of the step that's just below or just above it. `tied` is what `is_tied()` answers.

@@ -23,6 +23,7 @@ done
 # Add a call here only if it has an answer for all of its arguments, and put it in README.md.
 stet doc splits.stet --quiet | sed -n 's/^pub fn \([A-Za-z_.]*\).*/\1/p' | LC_ALL=C sort > tmp/calls.txt
 diff - tmp/calls.txt <<END
+Installment.is_tied
 Payment.amounts
 Payout.pay
 Share.has_extra_step

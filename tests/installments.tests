@@ -12,6 +12,10 @@ fn running_totals(payment: Payment) -> List<Int> {
   payment.installments.map(installment => installment.running_total)
 }
 
+fn tied_keys(payment: Payment) -> List<Text> {
+  payment.installments.filter(each => each.is_tied()).map(each => each.key)
+}
+
 test "twelve equal payments among three equals don't drift" {
   var payout = splits.split(120_000, [who("cy", 1), who("ann", 1), who("bo", 1)]).payout()
   for quarter in 1..=4 {
@@ -22,6 +26,8 @@ test "twelve equal payments among three equals don't drift" {
     expect second.amounts() == [3333, 3333, 3334]
     expect third.amounts() == [3334, 3333, 3333]
     expect running_totals(third) == List.filled(3, quarter * 10_000)
+    expect [first, second].all(payment => tied_keys(payment) == ["cy", "ann", "bo"])
+    expect tied_keys(third).is_empty()
   }
 }
 
@@ -34,6 +40,8 @@ test "nothing is taken back where splitting the running total would" {
   expect second.amounts() == [0, 1, 0] and running_totals(second) == [5, 5, 1]
   expect second.installments.map(each => "{each.due}") == ["4 5/7", "4 5/7", "1 4/7"]
   expect third.amounts() == [1, 1, 1]
+  expect tied_keys(first) == ["a", "b"]
+  expect tied_keys(second).is_empty() and tied_keys(third).is_empty()
 }
 
 test "the step that falls due soonest is paid before a larger remainder" {
@@ -45,6 +53,24 @@ test "the step that falls due soonest is paid before a larger remainder" {
   expect first.amounts() == [6, 6, 1, 0, 0]
   expect second.amounts() == [0, 0, 0, 1, 0]
   expect third.amounts() == [3, 3, 0, 0, 1]
+  expect tied_keys(first) == ["c", "d", "e"] and tied_keys(second) == ["d", "e"]
+}
+
+test "equal steps that all wait aren't tied, and nobody is in a payment of 0" {
+  var payout = splits.split(6, [who("a", 1), who("b", 1), who("c", 4)]).payout()
+  first = payout.pay(1)
+  second = payout.pay(1)
+  third = payout.pay(1)
+  expect first.amounts() == [0, 0, 1] and tied_keys(first).is_empty()
+  expect second.amounts() == [0, 0, 1] and tied_keys(second).is_empty()
+  expect third.amounts() == [1, 0, 0] and tied_keys(third) == ["a", "b"]
+  expect tied_keys(payout.pay(0)).is_empty()
+}
+
+test "a next step that's due at the tied point isn't tied if its recipient has its due" {
+  var payout = splits.split(4, [who("a", 2), who("b", 1), who("c", 1)]).payout()
+  payment = payout.pay(2)
+  expect payment.amounts() == [1, 1, 0] and tied_keys(payment) == ["b", "c"]
 }
 
 // The shares are 30, 60, 10 and 0.
@@ -105,6 +131,7 @@ test "the largest Int is paid out exactly" {
   second = payout.pay(largest - 2)
   expect first.amounts() == [1, 0]
   expect second.amounts() == [largest - 2, 0]
+  expect tied_keys(first).is_empty() and tied_keys(second) == ["a", "b"]
   expect payout.pay(largest) fails :payment_too_large(largest, 1)
   expect payout.pay(1).amounts() == [0, 1]
 }
