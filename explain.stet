@@ -72,8 +72,12 @@ fn Split.derivation(self, share: Share) -> Text {
   claim @is_told_by(share, result)
 
   proof only_remainders_tie(self, share)
-  tie = if share.is_tied() { ", in a tie that goes to the earlier key" } else { "" }
+  tie = tie_text(share.is_tied())
   "{request.printable(share.recipient.key)} gets {share.amount}: {@reason_for(share)}{tie}."
+}
+
+fn tie_text(is_tied: Bool) -> Text {
+  if is_tied { ", in a tie that goes to the earlier key" } else { "" }
 }
 
 fn Split.reason_for(self, share: Share) -> Text {

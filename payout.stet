@@ -25,8 +25,11 @@ pub type Payout {
 pub Payout is Equal
 
 // The answer to one payment. What's `held` is the piece of the payments so far that's smaller than
-// a step, and joins the next one. The installments are in the order that the recipients were given.
+// a step, and joins the next one. The rest is `paid`, out of the `sum_of_shares`. The installments
+// are in the order that the recipients were given.
 pub type Payment {
+  pub readonly paid: Int,
+  pub readonly sum_of_shares: Int,
   pub readonly held: Int,
   pub readonly to_come: Int,
   pub readonly installments: List<Installment>,
@@ -58,8 +61,34 @@ pub fn Payout.pay(edit self, payment: Int) -> Payment fails PaymentProblem {
 
   @received = received
   for at, installment in installments { @accounts[at].running_total = installment.running_total }
-  Payment { held, to_come: @total - received, installments }
+  Payment {
+    paid: progress.paid,
+    sum_of_shares: progress.whole,
+    held,
+    to_come: @total - received,
+    installments,
+  }
 }
 
 // What each recipient gets now, in the order that they were given.
 pub fn Payment.amounts(self) -> List<Int> { @installments.map(installment => installment.amount) }
+
+// One sentence for each installment, in the same order, on how it was reached.
+pub fn Payment.derivations(self) -> List<Text> {
+  @installments.map(installment => @derivation(installment))
+}
+
+fn Payment.derivation(self, installment: Installment) -> Text {
+  gets = "{request.printable(installment.key)} gets {installment.amount}"
+  ending = match installment.standing {
+    :no_share => return "{gets}: it has no share."
+    :at_due => ""
+    :already_ahead => ", and it's already ahead"
+    :paid_early(due_at) => ", and its next step, due at {due_at}, is paid early"
+    :waiting(due_at) => ", and its next step, due at {due_at}, waits"
+  }
+
+  "{gets}, making {installment.running_total} of {installment.share}: "
+    + "it's due {@paid} × {installment.share}/{@sum_of_shares} = {installment.due}"
+    + "{ending}{tie_text(installment.is_tied())}."
+}

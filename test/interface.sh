@@ -25,6 +25,7 @@ stet doc splits.stet --quiet | sed -n 's/^pub fn \([A-Za-z_.]*\).*/\1/p' | LC_AL
 diff - tmp/calls.txt <<END
 Installment.is_tied
 Payment.amounts
+Payment.derivations
 Payout.pay
 Share.has_extra_step
 Share.is_tied

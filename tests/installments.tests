@@ -31,6 +31,18 @@ test "twelve equal payments among three equals don't drift" {
   }
 }
 
+test "a sentence tells of a tie, and stops at the due if that's met exactly" {
+  var payout = splits.split(120_000, [who("cy", 1), who("ann", 1), who("bo", 1)]).payout()
+  first = payout.pay(10_000)
+  _ = payout.pay(10_000)
+  third = payout.pay(10_000)
+  expect first.derivations()[0]
+    == "cy gets 3333, making 3333 of 40000: it's due 10000 × 40000/120000 = 3333 1/3, and its next"
+      + " step, due at 10002, waits, in a tie that goes to the earlier key."
+  expect third.derivations()[0]
+    == "cy gets 3334, making 10000 of 40000: it's due 30000 × 40000/120000 = 10000."
+}
+
 test "nothing is taken back where splitting the running total would" {
   var payout = splits.split(14, [who("a", 6), who("b", 6), who("c", 2)]).payout()
   first = payout.pay(10)
@@ -42,6 +54,11 @@ test "nothing is taken back where splitting the running total would" {
   expect third.amounts() == [1, 1, 1]
   expect tied_keys(first) == ["a", "b"]
   expect tied_keys(second).is_empty() and tied_keys(third).is_empty()
+  expect second.derivations().join("\n") == """
+    a gets 0, making 5 of 6: it's due 11 × 6/14 = 4 5/7, and it's already ahead.
+    b gets 1, making 5 of 6: it's due 11 × 6/14 = 4 5/7, and its next step, due at 11 2/3, is paid early.
+    c gets 0, making 1 of 2: it's due 11 × 2/14 = 1 4/7, and its next step, due at 14, waits.
+    """
 }
 
 test "the step that falls due soonest is paid before a larger remainder" {
@@ -87,6 +104,10 @@ test "less than a step is held, and limits act only through the shares" {
 
   second = payout.pay(24)
   expect second.amounts() == [10, 15, 0, 0] and second.held == 2 and second.to_come == 76
+  expect second.derivations()[0]
+    == "a gets 10, making 10 of 30: it's due 25 × 30/100 = 7 1/2, and its next step, due at 33 1/3,"
+      + " is paid early."
+  expect second.derivations()[3] == "d gets 0: it has no share."
 
   nothing = payout.pay(0)
   expect nothing.amounts() == [0, 0, 0, 0] and nothing.held == 2
@@ -119,6 +140,7 @@ test "a total that's less than a step is all held" {
   var alone = splits.split(3, [who("a", 1)], step: 5).payout()
   payment = alone.pay(3)
   expect payment.amounts() == [0] and payment.held == 3 and "{payment.installments[0].due}" == "0"
+  expect payment.derivations() == ["a gets 0: it has no share."]
 
   var nobody = splits.split(3, [], step: 5).payout()
   unclaimed = nobody.pay(3)
@@ -132,6 +154,7 @@ test "the largest Int is paid out exactly" {
   expect first.amounts() == [1, 0]
   expect second.amounts() == [largest - 2, 0]
   expect tied_keys(first).is_empty() and tied_keys(second) == ["a", "b"]
+  expect second.derivations().all(sentence => sentence.contains(", due at {largest}, "))
   expect payout.pay(largest) fails :payment_too_large(largest, 1)
   expect payout.pay(1).amounts() == [0, 1]
 }

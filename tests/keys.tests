@@ -17,8 +17,8 @@ test "a key with a line break can't add a false line to the explanation" {
   ]
 }
 
-// All that's printed about a recipient with this key: for each basis, and each problem that names
-// it.
+// All that's printed about a recipient with this key: for each basis, each problem that names it,
+// and its installments, with a share and without.
 fn lines_about(key: Str) -> List<Text> {
   who = Recipient { key, weight: 1 }
   other = Recipient { key: "{key}, too", weight: 1 }
@@ -39,7 +39,9 @@ fn lines_about(key: Str) -> List<Text> {
 
 fn printed(recipients: [Recipient]) -> Text {
   split = splits.split(20, recipients, step: 5) catch problem { return "{problem}" }
-  "{split.explain()}\n{split.derivations().join("\n")}"
+  var payout = split.payout()
+  sentences = split.derivations() + payout.pay(5).derivations()
+  "{split.explain()}\n{sentences.join("\n")}"
 }
 
 fn changes_only_its_own_name(key: Str) -> Bool {
