@@ -3,19 +3,8 @@
 
 import random
 import splits { Share, Split }
+import ./numbers { mixed_number }
 import ./requests
-
-fn gcd(a: i128, b: i128) -> i128 {
-  if b == 0 { a } else { gcd(b, a % b) }
-}
-
-fn mixed_number(numerator: i128, denominator: i128) -> Text {
-  common = gcd(numerator, denominator)
-  top = numerator / common
-  bottom = denominator / common
-  if bottom == 1 { return "{top}" }
-  if top < bottom { "{top}/{bottom}" } else { "{top / bottom} {top % bottom}/{bottom}" }
-}
 
 // The last round that a share took part in, which is -1 if it has no weight.
 fn last_round(share: Share, split: Split) -> Int {
