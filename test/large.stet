@@ -1,5 +1,5 @@
-// Splits among a million recipients, with numbers of every size, and checks the answers with big
-// integers, which can't overflow.
+// Splits among a million recipients and pays them in installments, with numbers of every size, and
+// checks the answers with big integers, which can't overflow.
 
 import big { Integer }
 import random
@@ -24,6 +24,7 @@ fn main() {
   )
   run("a ladder of caps", Int.max_value(), ladder(), 1)
   run_all_tied()
+  pay_equals()
 }
 
 // Long keys that start alike and aren't in order, which makes ties slow to settle.
@@ -70,6 +71,26 @@ fn run(name: Str, total: Int, recipients: [Recipient], step: Int) {
 
   // A round looks at everyone, so a round for each pin would take quadratic time.
   check(split.rounds.size < 100, "there are few rounds")
+  pay_in_parts(split)
+}
+
+// The second payment is one step, so it finds many who are already ahead.
+fn pay_in_parts(split: Split) {
+  first = split.total / 7 * 3
+  var payout = split.payout(), totals = List.filled(count, 0), slowest = 0
+  for amount in [first, split.step, split.total - first - split.step] {
+    start = Clock.monotonic()
+    payment = payout.pay(amount)
+    slowest = max(slowest, (Clock.monotonic() - start).ms())
+
+    for at, installment in payment.installments { totals[at] += installment.amount }
+    check(payment.installments.all(each => each.amount >= 0), "nothing is taken back")
+    check(payment.installments.all(each => keeps_pace(each, payment, split)), "each keeps pace")
+    check(totals.sum() + payment.held == payout.received, "the installments add up")
+  }
+
+  check(totals == split.amounts(), "everyone ends with their share")
+  Console.print("  its slowest payment of three took {slowest} ms")
 }
 
 // If telling whether a share is tied took a search, this would take quadratic time.
@@ -88,6 +109,30 @@ fn run_all_tied() {
     check(split.shares[at].amount == if wins { 1001 } else { 1000 }, "the earlier keys win")
     check(sentence.ends_with(" wins {if wins { "a" } else { "no" }} {ending}"), "each is told why")
   }
+}
+
+// Recipients of equal weight, who are paid a step each and then the rest.
+fn pay_equals() {
+  recipients = List.filled_by(count, at => Recipient { key: "k{at.zero_pad(7)}", weight: 1 })
+  var payout = splits.split(1_000_500_000, recipients).payout()
+  start = Clock.monotonic()
+  first = payout.pay(1_000_000)
+  sentences = first.derivations()
+  Console.print("all equal: paid and explained in {(Clock.monotonic() - start).ms()} ms")
+
+  check(first.amounts() == List.filled(count, 1), "everyone gets 1")
+  check(not first.installments.any(each => each.is_tied()), "nobody is tied")
+  check(sentences.size == count, "each installment has a derivation")
+  for at, installment in payout.pay(999_500_000).installments {
+    check(installment.amount == if at < count / 2 { 1000 } else { 999 }, "each gets the rest")
+  }
+}
+
+// Whether the running total is less than a step from its due.
+fn keeps_pace(installment: splits.Installment, payment: splits.Payment, split: Split) -> Bool {
+  whole = Integer.from_int(split.total - split.leftover)
+  due = Integer.from_int(split.total - payment.to_come - payment.held).mul_int(installment.share)
+  whole.mul_int(installment.running_total).sub(due).abs().compare(whole.mul_int(split.step)) < 0
 }
 
 // Whether the share is within its limits, and within a step of what the last round's rate gives it.
