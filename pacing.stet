@@ -1,9 +1,12 @@
 // Decides what each recipient gets of a payment, so that everyone keeps pace with what's been paid.
 
+part pace_rules, proofs/pacing
+
 import ./fraction { Fraction, portion }
 
 // How much has been paid of the `whole`, which is the sum of the shares. Both are whole steps.
-pub data Progress { paid: Int, whole: Int, step: Int } where 0 <= paid <= whole and step >= 1
+pub data Progress { paid: Int, whole: Int, step: Int }
+  where 0 <= paid <= whole and step >= 1 and paid % step == 0 and whole % step == 0
 
 // A recipient's share, and how much of it the payments so far have given it.
 pub data Account { key: Text, share: Int, running_total: Int } where 0 <= running_total <= share
@@ -22,11 +25,11 @@ pub data Installment {
   due: Fraction,
   standing: Standing,
   tied: Bool,
-}
+} where 0 <= amount <= running_total <= share
 
 // An account partway through a payment: what it `had`, and that `raised` to the whole steps of its
 // due.
-data Position { key: Str, share: Int, had: Int, raised: Int }
+pub data Position { key: Str, share: Int, had: Int, raised: Int } where 0 <= had <= raised <= share
 
 // Where the spare steps ran out, among those who are below their due. It's a tie if the first who
 // waits has its next step due at the same point as the last who's paid early.
@@ -34,9 +37,25 @@ data Cut { last_early: Position, is_tie: Bool }
 
 // Returns an installment for each account, in the same order, that brings them up to this progress.
 pub fn installments_for(accounts: [Account], progress: Progress) -> List<Installment> {
+  proved require are_raised(positions_of(accounts, progress), progress)
+  claim never panics
+  claim are_installments_for(result, accounts, progress)
+  claim result.sum(installment => installment.running_total) == progress.paid
+
+  prove every account in accounts { position_of(account, progress).is_sound(progress) }
   positions = accounts.map(account => account.position(progress))
+  prove positions == positions_of(accounts, progress)
   cut = find_cut(positions, progress)
-  positions.map(position => position.installment(progress, cut))
+  installments = positions.map(position => position.installment(progress, cut))
+
+  // Without this step, a caller's `claim never panics` isn't proved, though the package's own is.
+  proof sums_match(
+    installments,
+    positions,
+    each => each.running_total,
+    who => who.total_among(positions, progress),
+  )
+  installments
 }
 
 // Whether the keys decided if this recipient's next step was paid early: of the steps that are due
@@ -46,29 +65,65 @@ pub fn Installment.is_tied(self) -> Bool { @tied }
 // Spare steps go to those whose next steps fall due soonest. Largest remainders would spend one on
 // someone who can wait, and have none when it's needed. With no spare steps, there's no cut.
 fn find_cut(positions: [Position], progress: Progress) -> Cut? {
+  proved require are_raised(positions, progress)
+  claim never panics
+  claim every who in positions { who.is_placed_by(result, positions, progress) }
+  claim if result is some(cut) { cut.last_early.is_sound(progress) }
+  claim positions.sum(who => who.total_among(positions, progress)) == progress.paid
+
+  proof spare_steps_have_takers(positions, progress)
   step = progress.step
   spare_steps = (progress.paid - positions.sum(position => position.raised)) / step
   if spare_steps == 0 { return none }
 
   var queue = positions.filter(position => position.is_below_due(progress))
+  prove every a in queue {
+    every b in queue {
+      every c in queue {
+        if a.outranks(c, step) { a.outranks(b, step) or b.outranks(c, step) }
+      }
+    }
+  } by {
+    ranks_chain(a, b, c, step)
+  }
+
   queue.sort_with((a, b) => a.comes_before(b, step))
+  prove is_queue_for(queue, positions, progress)
+  proof winners_head_the_queue(queue, positions, progress)
   last_early = queue[spare_steps - 1]
   is_tie = queue.get(spare_steps) is some(next) and next.falls_due_with(last_early, step)
+  prove every who in positions {
+    who.is_placed_by(Cut { last_early, is_tie }, positions, progress)
+  } by {
+    cut_places_everyone(who, Cut { last_early, is_tie }, queue, positions, progress)
+  }
+
+  proof totals_add_up(positions, positions, progress)
   Cut { last_early, is_tie }
 }
 
 fn Account.position(self, progress: Progress) -> Position {
+  proved require @share <= progress.whole
+  claim result == position_of(self, progress)
+
   due = progress.due_for(@share).whole
   raised = max(@running_total, due - due % progress.step)
   Position { key: @key, share: @share, had: @running_total, raised }
 }
 
 fn Progress.due_for(self, share: Int) -> Fraction {
+  require 0 <= share <= @whole
+  claim result.denominator == (if share == 0 { 1 } else { @whole })
+    and result.scaled() == @paid * share
+
   if share == 0 { return Fraction { whole: 0, numerator: 0, denominator: 1 } }
   portion(@paid, share, @whole)
 }
 
 fn Position.installment(self, progress: Progress, cut: Cut?) -> Installment {
+  proved require @is_sound(progress)
+
+  proof next_step_fits(self, progress)
   standing = @standing(progress, cut)
   running_total = if standing is :paid_early(_) { @raised + progress.step } else { @raised }
   Installment {
@@ -83,6 +138,9 @@ fn Position.installment(self, progress: Progress, cut: Cut?) -> Installment {
 }
 
 fn Position.standing(self, progress: Progress, cut: Cut?) -> Standing {
+  proved require @is_sound(progress)
+
+  proof next_step_fits(self, progress)
   if @share == 0 { return :no_share }
   if @lead(progress) == 0 { return :at_due }
   if @lead(progress) > 0 { return :already_ahead }
@@ -108,6 +166,8 @@ fn Position.lead(self, progress: Progress) -> i128 {
 
 // Whether this one's next step falls due sooner, or at the same point and it has the earlier key.
 fn Position.comes_before(self, other: Position, step: Int) -> Bool {
+  claim result == @outranks(other, step)
+
   delay = @delay_after(other, step)
   delay < 0 or (delay == 0 and @key < other.key)
 }

@@ -21,6 +21,8 @@ pub type Payout {
   pub readonly received: Int,
   accounts: List<Account>,
 } where step >= 1 and 0 <= received <= total
+  // The running totals add up to what's paid, and each is whole steps and within a step of its due.
+  claim pacing.are_on_pace(@accounts, progress_at(@received, @total, @step))
 
 pub Payout is Equal
 
@@ -39,42 +41,122 @@ pub Payment is Equal
 
 // Starts to pay the split out, with nothing paid yet.
 pub fn Split.payout(self) -> Payout {
+  claim result.total == @total and result.step == @step and result.received == 0
+  claim result.accounts.size == @shares.size and every at, account in result.accounts {
+    account.key == @shares[at].recipient.key
+      and account.share == @shares[at].amount
+      and account.running_total == 0
+  }
+
   accounts = @shares.map(share => Account {
     key: share.recipient.key,
     share: share.amount,
     running_total: 0,
   })
 
+  proof pacing.starts_on_pace(accounts, progress_at(0, @total, @step))
   Payout { total: @total, step: @step, received: 0, accounts }
 }
 
 // Shares out the next payment, so that every running total stays within a step of its due and
 // nothing is ever taken back. A payment that's refused changes nothing.
 pub fn Payout.pay(edit self, payment: Int) -> Payment fails PaymentProblem {
+  spec still_to_come = old @total - old @received
+
+  claim never panics
+  claim terminates
+  claim succeeds == (0 <= payment <= still_to_come)
+  claim if fails { self == old self }
+  claim if fails PaymentProblem(problem) {
+    if payment < 0 {
+      problem == :negative_payment(payment)
+    } else {
+      problem == :payment_too_large(payment, still_to_come)
+    }
+  }
+
+  // The answer is the one that the rules give, and the accounts keep its running totals.
+  claim if succeeds {
+    @total == old @total
+      and @step == old @step
+      and @received == old @received + payment
+      and result.paid == @progress().paid
+      and result.sum_of_shares == @progress().whole
+      and result.held == @received % @step
+      and result.to_come == still_to_come - payment
+      and pacing.are_installments_for(result.installments, old @accounts, @progress())
+      and pacing.are_paid_up(@accounts, old @accounts, @progress())
+  }
+
+  // No unit is lost or made up.
+  claim if succeeds {
+    result.installments.sum(each => each.running_total) + result.held == @received
+  }
+
+  // Nothing is taken back, nobody drifts or passes their share, and in the end everyone has it.
+  claim if succeeds {
+    every at, each in result.installments {
+      each.amount >= 0
+        and each.running_total == (old @accounts)[at].running_total + each.amount
+        and each.running_total == @accounts[at].running_total
+        and each.running_total <= each.share
+        and @progress().is_near_due(each.running_total, each.share)
+        and if result.to_come == 0 { each.running_total == each.share }
+    }
+  }
+
   if payment < 0 { fail :negative_payment(payment) }
   if payment > @total - @received { fail :payment_too_large(payment, @total - @received) }
 
   received = @received + payment
-  held = received % @step
-  progress = Progress { paid: received - held, whole: @total - @total % @step, step: @step }
+  progress = progress_at(received, @total, @step)
+  spec earlier = @progress()
+  spec before = @accounts
+  proof pacing.raising_is_covered(before, earlier, progress)
   installments = pacing.installments_for(@accounts, progress)
 
   @received = received
-  for at, installment in installments { @accounts[at].running_total = installment.running_total }
+  for at, installment in installments {
+    invariant @accounts.size == before.size and every other, account in @accounts {
+      account.key == before[other].key
+        and account.share == before[other].share
+        and if other < at { account.running_total == installments[other].running_total }
+    }
+
+    @accounts[at].running_total = installment.running_total
+  }
+
+  proof pacing.stays_on_pace(@accounts, before, earlier, progress)
   Payment {
     paid: progress.paid,
     sum_of_shares: progress.whole,
-    held,
+    held: received % @step,
     to_come: @total - received,
     installments,
   }
 }
 
+internal spec fn Payout.progress(self) -> Progress { progress_at(@received, @total, @step) }
+
+fn progress_at(received: Int, total: Int, step: Int) -> Progress {
+  require 0 <= received <= total, step >= 1
+
+  Progress { paid: received - received % step, whole: total - total % step, step }
+}
+
 // What each recipient gets now, in the order that they were given.
-pub fn Payment.amounts(self) -> List<Int> { @installments.map(installment => installment.amount) }
+pub fn Payment.amounts(self) -> List<Int> {
+  claim result.size == @installments.size
+    and every at, each in @installments { result[at] == each.amount }
+
+  @installments.map(installment => installment.amount)
+}
 
 // One sentence for each installment, in the same order, on how it was reached.
 pub fn Payment.derivations(self) -> List<Text> {
+  claim result.size == @installments.size
+  claim every at, each in @installments { result[at] == @derivation(each) }
+
   @installments.map(installment => @derivation(installment))
 }
 

@@ -17,7 +17,7 @@ must terminate
 
 import local/splits { Recipient }
 
-// This makes every call that the package offers, and prints all that can be printed.
+// These make every call that the package offers, and print all that can be printed.
 fn report(total: Int, recipients: [Recipient], step: Int, key: Str) -> Text {
   claim never panics
 
@@ -26,6 +26,24 @@ fn report(total: Int, recipients: [Recipient], step: Int, key: Str) -> Text {
   "{share.exact} {share.has_extra_step()} {share.is_tied()} {split.explain()}"
 }
 
-fn main() { Console.print(report(100, [Recipient { key: "ann", weight: 1 }], 1, "ann")) }
+fn pay_out(total: Int, recipients: [Recipient], step: Int, payments: [Int]) -> Text {
+  claim never panics
+
+  split = splits.split(total, recipients, step) catch problem { return "{problem}" }
+  var payout = split.payout(), text = ""
+  for amount in payments {
+    payment = payout.pay(amount) catch problem { return "{problem}" }
+    text.add("{payment.amounts()} {payment.derivations()}")
+    for each in payment.installments { text.add("{each.due} {each.is_tied()}") }
+  }
+
+  text
+}
+
+fn main() {
+  recipients = [Recipient { key: "ann", weight: 1 }]
+  Console.print(report(100, recipients, 1, "ann"))
+  Console.print(pay_out(100, recipients, 1, [60, 40]))
+}
 END
 stet prove --thorough
