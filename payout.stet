@@ -19,7 +19,7 @@ pub type Payout {
   pub readonly total: Int,
   pub readonly step: Int,
   pub readonly received: Int,
-  accounts: List<Account>,
+  internal readonly accounts: List<Account>,
 } where step >= 1 and 0 <= received <= total
   // The running totals add up to what's paid, and each is whole steps and within a step of its due.
   claim pacing.are_on_pace(@accounts, progress_at(@received, @total, @step))
@@ -41,12 +41,7 @@ pub Payment is Equal
 
 // Starts to pay the split out, with nothing paid yet.
 pub fn Split.payout(self) -> Payout {
-  claim result.total == @total and result.step == @step and result.received == 0
-  claim result.accounts.size == @shares.size and every at, account in result.accounts {
-    account.key == @shares[at].recipient.key
-      and account.share == @shares[at].amount
-      and account.running_total == 0
-  }
+  claim result.is_start_of(self)
 
   accounts = @shares.map(share => Account {
     key: share.recipient.key,
@@ -134,6 +129,18 @@ pub fn Payout.pay(edit self, payment: Int) -> Payment fails PaymentProblem {
     to_come: @total - received,
     installments,
   }
+}
+
+internal spec fn Payout.is_start_of(self, split: Split) -> Bool {
+  @total == split.total
+    and @step == split.step
+    and @received == 0
+    and @accounts.size == split.shares.size
+    and every at, share in split.shares {
+      @accounts[at].key == share.recipient.key
+        and @accounts[at].share == share.amount
+        and @accounts[at].running_total == 0
+    }
 }
 
 internal spec fn Payout.progress(self) -> Progress { progress_at(@received, @total, @step) }

@@ -1,11 +1,14 @@
-// Laws about `split` that one call can't show. This file is only here for its proofs. `split`
-// claims that it succeeds exactly when `is_acceptable` is true.
+// Laws about `split` and `pay` that one call can't show. This file is only here for its proofs.
+// `split` claims that it succeeds exactly when `is_acceptable` is true.
 
-part proofs/order, proofs/refusals, proofs/round_order
+part proofs/order, proofs/payout_order, proofs/refusals, proofs/round_order
 
+import ./pacing { Account, Position, Progress }
 import ./pinning
 import ./request
-import ./splits { Division, Problem, Recipient, Share, Split }
+import ./splits {
+  Division, Fraction, Installment, Payment, Payout, Problem, Recipient, Share, Split,
+}
 
 // If any amounts at all would satisfy a well-formed request, it isn't refused.
 pub proof fn refuses_only_the_impossible(
@@ -130,6 +133,38 @@ pub proof fn order_changes_no_refusal(
     still_comes_first(b, total, reordered, recipients, step)
     only_one_problem_comes_first(a, b, total, recipients, step)
   }
+}
+
+// Nor, through any run of payments, anyone's installment, its tie or its sentence. A payment that's
+// refused changes nothing, so the run can leave those out.
+pub fn order_changes_no_installment(
+  total: Int,
+  recipients: [Recipient],
+  reordered: [Recipient],
+  step: Int,
+  payments: [Int],
+) -> Bool {
+  proved require is_permutation(recipients, reordered)
+  claim if succeeds { result }
+
+  split = splits.split(total, recipients, step)
+  other = splits.split(total, reordered, step)
+  var a = split.payout(), b = other.payout()
+  proof payouts_start_alike(split, other, a, b)
+  for amount in payments {
+    invariant are_reorderings(a, b)
+
+    (x, y) = pay_both(edit a, edit b, amount)
+    if x.held != y.held or x.to_come != y.to_come { return false }
+    for from, mine in x.installments {
+      for to, theirs in y.installments {
+        if mine.key != theirs.key { continue }
+        if mine != theirs or x.derivations()[from] != y.derivations()[to] { return false }
+      }
+    }
+  }
+
+  true
 }
 
 spec fn pay_the_same(a: Split, b: Split) -> Bool {
