@@ -152,6 +152,7 @@ pub fn order_changes_no_installment(
   var a = split.payout(), b = other.payout()
   proof payouts_start_alike(split, other, a, b)
   for amount in payments {
+    // Each payment finds the two alike, and leaves them so.
     invariant are_reorderings(a, b)
 
     (x, y) = pay_both(edit a, edit b, amount)

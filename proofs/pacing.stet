@@ -77,7 +77,6 @@ proof fn spare_steps_have_takers(all: [Position], progress: Progress) {
 
   shortfalls_add_up(all, progress)
   takers = all.count(position => position.is_short(progress))
-  scaling_keeps_order(progress.paid, raised + takers * progress.step, progress.whole)
   scaling_keeps_order(spare_steps, takers, progress.step)
 }
 
@@ -89,10 +88,6 @@ proof fn ranks_chain(a: Position, b: Position, c: Position, step: Int) {
   claim if not b.outranks(a, step) and not c.outranks(b, step) and a.is_level_with(c, step) {
     a.is_level_with(b, step) and b.is_level_with(c, step)
   }
-
-  scaling_keeps_order((a.raised + step) * b.share, (b.raised + step) * a.share, c.share)
-  scaling_keeps_order((b.raised + step) * c.share, (c.raised + step) * b.share, a.share)
-  scaling_keeps_order((a.raised + step) * c.share, (c.raised + step) * a.share, b.share)
 }
 
 // Whether the queue has just those who are below their due, in the order of their rights to a step.
@@ -141,11 +136,8 @@ proof fn winners_head_the_queue(queue: [Position], all: [Position], progress: Pr
     place_is_index(queue, all, progress, at)
   }
 
-  prove every at, position in queue { position.wins_among(all, progress) == (at < spare_steps) }
   prove queue[..spare_steps].count(position => position.wins_among(all, progress)) == spare_steps
   prove queue[spare_steps..].count(position => position.wins_among(all, progress)) == 0
-  prove queue.count(position => position.wins_among(all, progress)) == spare_steps
-  prove short.count(position => position.wins_among(all, progress)) == spare_steps
 }
 
 // Whether the cut tells who's paid early and who's tied, as the rules do.
@@ -223,7 +215,6 @@ proof fn cut_places_everyone(
 
   winners_head_the_queue(queue, all, progress)
   if queue.find(who) is some(at) {
-    prove who.wins_among(all, progress) == (at < winners)
     prove cut.last_early.outranks(who, progress.step) == (at >= winners)
     ties_are_across_cut(who, queue, all, progress)
   }
@@ -248,8 +239,6 @@ proof fn winners_outrank(winner: Position, loser: Position, all: [Position], pro
       if other.is_short(progress) and other.outranks(loser, progress.step) {
         other.outranks(winner, progress.step)
       }
-    } by {
-      ranks_chain(other, winner, loser, progress.step)
     }
 
     prove loser.place_among(all, progress) <= winner.place_among(all, progress)
@@ -298,8 +287,6 @@ proof fn needs_only_its_part(
   if who.waits_among(all, now) {
     winners_outrank(winner, who, all, now)
     later_step_isnt_owed(winner, who, later)
-  } else {
-    prove now.paid * who.share <= who.total_among(all, now) * now.whole
   }
 }
 
@@ -348,21 +335,12 @@ proof fn paying_early_leaves_enough(all: [Position], now: Progress, later: Progr
     } by {
       owed_never_falls(who.share, now, later)
     }
-
-    sum_le(
-      all,
-      who => who.needs_by(all, now, later),
-      who => max(who.had, later.owed_for(who.share)),
-    )
   }
 }
 
 proof fn owed_never_falls(share: Int, now: Progress, later: Progress) {
   require later.follows(now), share >= 0
   claim now.owed_for(share) <= later.owed_for(share)
-
-  scaling_keeps_order(now.paid, later.paid, share)
-  scaling_keeps_order(now.owed_for(share), later.owed_for(share) + now.step, now.whole)
 }
 
 // Whether the new accounts are the old ones with the running totals that the rules give.
@@ -433,11 +411,9 @@ pub proof fn starts_on_pace(accounts: [Account], start: Progress) {
   require accounts.sum(account => account.share) == start.whole
   claim are_on_pace(accounts, start)
 
-  prove every account in accounts { 0 <= account.share <= start.whole }
   prove every later: Progress {
     if later.follows(start) { needed_by(accounts, later) <= later.paid }
   } by {
     dues_add_up(accounts, later)
-    scaling_keeps_order(needed_by(accounts, later), later.paid, later.whole)
   }
 }

@@ -3,15 +3,6 @@
 
 part of proved
 
-proof fn distinct_accounts_come_once(accounts: [Account], account: Account) {
-  require accounts.all_distinct(each => each.key)
-  claim accounts.count_of(account) == Int(accounts.has(account))
-
-  if accounts.size > 0 {
-    distinct_accounts_come_once(accounts[..accounts.size - 1], account)
-  }
-}
-
 spec fn are_among(a: [Account], b: [Account]) -> Bool {
   every account in a { b.has(account) }
 }
@@ -20,11 +11,6 @@ proof fn same_accounts_are_reordered(a: [Account], b: [Account]) {
   require a.all_distinct(account => account.key), b.all_distinct(account => account.key)
   require are_among(a, b), are_among(b, a)
   claim is_permutation(a, b)
-
-  prove every account in a + b { a.count_of(account) == b.count_of(account) } by {
-    distinct_accounts_come_once(a, account)
-    distinct_accounts_come_once(b, account)
-  }
 }
 
 // Whether they're the same payout at the same point, apart from the order of the recipients.
@@ -41,12 +27,6 @@ proof fn first_accounts_are_among(a: Split, b: Split, first: Payout, second: Pay
   claim are_among(first.accounts, second.accounts)
 
   permutation_has_same_items(splits.recipients_of(a.shares), splits.recipients_of(b.shares))
-  prove every at, account in first.accounts { second.accounts.has(account) } by {
-    prove splits.recipients_of(b.shares).has(splits.recipients_of(a.shares)[at])
-    if splits.recipients_of(b.shares).find(a.shares[at].recipient) is some(to) {
-      prove second.accounts[to] == account
-    }
-  }
 }
 
 proof fn payouts_start_alike(a: Split, b: Split, first: Payout, second: Payout) {
@@ -54,6 +34,8 @@ proof fn payouts_start_alike(a: Split, b: Split, first: Payout, second: Payout) 
   claim are_reorderings(first, second)
 
   only_one_split_fits(a, b)
+
+  // Each has all of the other's accounts.
   first_accounts_are_among(a, b, first, second)
   first_accounts_are_among(b, a, second, first)
   same_accounts_are_reordered(first.accounts, second.accounts)
@@ -62,9 +44,6 @@ proof fn payouts_start_alike(a: Split, b: Split, first: Payout, second: Payout) 
 proof fn rules_ignore_order(who: Position, a: [Position], b: [Position], now: Progress) {
   require is_permutation(a, b)
   claim who.wins_among(a, now) == who.wins_among(b, now)
-
-  prove pacing.spare_steps_of(a, now) == pacing.spare_steps_of(b, now)
-  prove who.place_among(a, now) == who.place_among(b, now)
 }
 
 proof fn only_one_installment_fits(
@@ -78,11 +57,8 @@ proof fn only_one_installment_fits(
   require is_permutation(a, b), x.is_for(who, a, now), y.is_for(who, b, now), who.had <= who.raised
   claim x == y
 
-  rules_ignore_order(who, a, b, now)
   permutation_has_same_items(a, b)
-  prove every other in a { other.wins_among(a, now) == other.wins_among(b, now) } by {
-    rules_ignore_order(other, a, b, now)
-  }
+  prove every other in a { other.wins_among(a, now) == other.wins_among(b, now) }
 
   prove who.is_tied_among(a, now) == who.is_tied_among(b, now)
   only_one_fraction_fits(x.due, y.due)
@@ -95,8 +71,6 @@ proof fn only_one_installment_fits(
 
 proof fn only_one_fraction_fits(a: Fraction, b: Fraction) {
   claim if a.denominator == b.denominator and a.scaled() == b.scaled() { a == b }
-
-  scaling_keeps_order(a.whole, b.whole, a.denominator)
 }
 
 proof fn next_accounts_are_among(
@@ -111,8 +85,6 @@ proof fn next_accounts_are_among(
     pacing.are_paid_up(next_b, b, now)
   claim are_among(next_a, next_b)
 
-  permutation_has_same_items(a, b)
-  permutation_map(a, b, account => pacing.position_of(account, now))
   prove every at, account in next_a { next_b.has(account) } by {
     rules_ignore_order(
       pacing.position_of(a[at], now),
@@ -120,8 +92,6 @@ proof fn next_accounts_are_among(
       pacing.positions_of(b, now),
       now,
     )
-    prove b.has(a[at])
-    if b.find(a[at]) is some(to) { prove next_b[to] == account }
   }
 }
 
@@ -153,15 +123,12 @@ proof fn installments_are_alike(
     }
   }
 
-  permutation_has_same_items(a, b)
-  permutation_map(a, b, account => pacing.position_of(account, now))
   prove every from, x in xs {
     every to, y in ys {
       if x.key == y.key { x == y }
     }
   } by {
     if x.key == y.key {
-      prove b.has(a[from])
       prove a[from] == b[to]
       only_one_installment_fits(
         x,
@@ -185,8 +152,9 @@ fn pay_both(edit a: Payout, edit b: Payout, amount: Int) -> (Payment, Payment) {
   x = a.pay(amount)
   y = b.pay(amount)
   spec now = a.progress()
-  prove b.progress() == now
   proof installments_are_alike(x.installments, y.installments, old_a, old_b, now)
+
+  // Each still has all of the other's accounts.
   proof next_accounts_are_among(old_a, old_b, a.accounts, b.accounts, now)
   proof next_accounts_are_among(old_b, old_a, b.accounts, a.accounts, now)
   proof same_accounts_are_reordered(a.accounts, b.accounts)
