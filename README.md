@@ -1,7 +1,8 @@
 # splits
 Splits a whole amount, such as cents, pixels or workers, among weighted recipients without losing a
 unit. Each recipient may have a floor and a cap, and shares may come in steps. You get the shares
-and how each was reached, or the reason that the limits can't be met.
+and how each was reached, or the reason that the limits can't be met. A split can also be paid out
+in installments.
 
 Add it to your project with `stet add PATH_TO_THIS_FOLDER local/splits`. That checks the proof that
 it can't panic, which may take a minute the first time.
@@ -81,7 +82,7 @@ of 11 on the first two, the shares are 20, 20, 50 and 10. The limits as given wo
 The total, weights and limits may be any Ints from 0 up, and keys have to differ. Time depends on
 the keys and the limits. On one 4-core machine, built by `stet build`, `split` took 1 to 4 s for
 a million recipients with keys of 25 bytes. Splitting and explaining for a million tied recipients with
-short keys took about 1 s. test/large.stet prints those times, and peaked at about 630 MB.
+short keys took about 1 s. test/large.stet prints those times, and peaked at about 650 MB.
 
 A key may be any text. Where it's printed, a control character, a line separator or a mark that
 changes the text's direction is written as its code, such as `\u{a}`, so a key can't add or hide a
@@ -96,6 +97,70 @@ line. Nothing is escaped for HTML.
 | `Pin` | The `round` that pinned a share, as an index into `rounds`, and what it `offered` |
 | `Division` | A round's `amount`, and the `weight` of those it's divided among |
 | `Fraction` | `whole + numerator / denominator`, which is put in lowest terms only when it's printed. `==` compares the parts, so 1/2 isn't 2/4 |
+
+## Installments
+When the money arrives in parts, splitting each part drifts, and splitting the running total can take
+money back. Pay the split out instead, one payment at a time. You needn't know the later ones.
+
+```stet
+import local/splits { Recipient }
+
+fn main() {
+  split = splits.split(14, [
+    Recipient { key: "a", weight: 6 },
+    Recipient { key: "b", weight: 6 },
+    Recipient { key: "c", weight: 2 },
+  ])
+
+  var payout = split.payout()
+  first = payout.pay(10)
+  Console.print("{first.amounts()}, with {first.held} held and {first.to_come} to come")
+  for sentence in payout.pay(1).derivations() { Console.print(sentence) }
+
+  _ = payout.pay(4) catch problem { Console.print("{problem}") }
+  Console.print("{payout.pay(3).amounts()}")
+}
+```
+```text
+[5, 4, 1], with 0 held and 4 to come
+a gets 0, making 5 of 6: it's due 11 × 6/14 = 4 5/7, and it's already ahead.
+b gets 1, making 5 of 6: it's due 11 × 6/14 = 4 5/7, and its next step, due at 11 2/3, is paid early.
+c gets 0, making 1 of 2: it's due 11 × 2/14 = 1 4/7, and its next step, due at 14, waits.
+the payment is 4, but only 3 is still to come
+[1, 1, 1]
+```
+1. What's *paid* is all the payments so far, rounded down to whole steps. The rest is *held*, and joins
+   the next payment. What's held at the end is the split's leftover.
+2. A recipient's *due* is paid × its share ÷ the sum of the shares. So weights, floors and caps act
+   only through the shares. Each running total is raised to its due, rounded down to a whole step, and
+   one that's already higher stays.
+3. The paid steps that remain go one each to those still below their due, first to whoever's next step
+   falls due soonest. That step is *due at* (running total + step) × the sum of the shares ÷ its
+   share. A tie goes to the earlier key.
+
+A recipient that was still below its due is *tied* when its next step is due at exactly the same point
+as one that this payment paid early, and one that it left waiting.
+
+**To resume later,** store the split's request and each payment, and make them again in order. Their
+sum isn't enough: with shares of 2, 2, 1 and 1, payments of 3 and 1 leave 2, 1, 1 and 0, but one
+payment of 4 leaves 2, 2, 0 and 0.
+
+**Partial refunds work the same way.** Start a second payout of the split that was paid, `pay` it the
+size of each refund, and take each installment back from its recipient. Nobody returns more than their
+share, and once all of it is refunded, everyone has returned exactly that. If only part of the split
+was paid, refund from a split of that part, with the running totals as its weights. Otherwise someone
+could be asked for a step that they never got.
+
+A payment's time doesn't grow with its amount, or with how many came before. For a million recipients
+it took 0.3 to 0.7 s on the machine above, which is less than their split did.
+
+| Name | What it is |
+|-|-|
+| `split.payout()` | Returns a `Payout` with nothing paid yet |
+| `Payout` | `pay(payment)` returns a `Payment`, or fails with a `PaymentProblem` and changes nothing. It has the split's `total` and `step`, and the sum that it has `received` |
+| `Payment` | `installments` and `amounts()`, in the order that you gave, `held`, `to_come`, `paid` and `sum_of_shares`. `derivations()` has a sentence for each installment. Later payments don't change it |
+| `Installment` | `key`, `share`, the `amount` that it gets now, `running_total`, `due`, `is_tied()`, and a `standing` of `:no_share`, `:at_due`, `:already_ahead`, `:paid_early(due_at)` or `:waiting(due_at)` |
+| `PaymentProblem` | `:negative_payment(payment)` or `:payment_too_large(payment, to_come)`, which you can match or print |
 
 ## What's proved
 For every input to `split`:
@@ -127,14 +192,25 @@ For every input to `split`:
   they're tied. Nor does it change the rounds, the leftover, whether the request is refused, or the
   `Problem`.
 
-Every call ends, and doesn't panic or overflow, given enough memory. That includes `explain()`,
-`derivations()`, and printing a `Fraction` or a `Problem`.
+For every split that's paid out, and every run of payments:
+- After each payment, the running totals and what's held add up to the payments. Each running total is
+  whole steps, and less than one step from its due.
+- No payment takes anything back, or takes anyone past their share. Once the total is in, everyone has
+  exactly their share.
+- There's one installment for each recipient, in order. Its amount, running total, due and standing are
+  those that the three steps under Installments give, and `is_tied()` is true exactly when it's tied.
+- A payment is refused exactly when it's negative or more than is still to come. The `PaymentProblem`
+  has the right case and numbers, and the payout is left as it was.
+- Reordering the recipients changes nobody's installment, tie or sentence.
+
+Every call ends, and doesn't panic or overflow, given enough memory. That includes `pay`, `explain()`,
+`derivations()`, and printing a `Fraction`, a `Problem` or a `PaymentProblem`.
 
 ## Where the proofs stop
 - They're about the values, and the parts of a sentence that are named above. That a fraction is
   *printed* as the right number is only tested.
-- A `Fraction` or a `Division` that you build yourself is checked at run time, and panics if its
-  numbers are out of range, as with a denominator of 0.
+- A `Fraction`, a `Division` or an `Installment` that you build yourself is checked at run time, and
+  panics if its numbers are out of range, as with a denominator of 0.
 - Some guards are ruled out by the claims but still run. A caller can prove `claim never panics` and
   use `must terminate`, as slow/caller.sh does, but `must not panic` in the caller's file rejects
   those guards.
@@ -143,10 +219,13 @@ Every call ends, and doesn't panic or overflow, given enough memory. That includ
 - The rest of the wording, and the printing of fractions. tests/wording.tests works out every line of
   `explain()` afresh, for numbers of every size. A problem's message is tested to give that
   problem's numbers (tests/refusals.tests), and its words have only examples.
+- The words and numbers in an installment's sentence, which tests/payout_model.tests works out afresh.
+  A `PaymentProblem`'s message has only examples.
 - That a key's unsafe characters are printed as codes (tests/keys.tests).
 - That reordering changes only the order of `explain()`'s lines (tests/order.tests).
 - That there are under 100 rounds, on four samples of a million recipients, one of which is made to
-  need many (test/large.stet). That script also splits and explains for a million who are all tied.
-  No test limits time or memory.
+  need many (test/large.stet). That script also splits and explains for a million who are all tied,
+  and pays each of those splits out. No test limits time or memory.
 
-Amounts, exact values, ties and refusals are also compared with a slow model, in tests/model.tests.
+Amounts, exact values, ties and refusals are also compared with a slow model, in tests/model.tests,
+and installments with another, in tests/payout_model.tests.

@@ -168,3 +168,20 @@ test "365000 payments of 1 go round in the same order" {
 
   expect running_totals(payout.pay(0)) == [182_500, 109_500, 73_000]
 }
+
+fn two_large_and_two_small() -> Payout {
+  splits.split(6, [who("a", 2), who("b", 2), who("c", 1), who("d", 1)]).payout()
+}
+
+test "to resume takes the same payments, and not just their sum" {
+  var payout = two_large_and_two_small()
+  _ = payout.pay(3)
+  expect running_totals(payout.pay(1)) == [2, 1, 1, 0]
+
+  var resumed = two_large_and_two_small()
+  for payment in [3, 1] { _ = resumed.pay(payment) }
+  expect resumed == payout and resumed.pay(1) == payout.pay(1)
+
+  var at_once = two_large_and_two_small()
+  expect running_totals(at_once.pay(4)) == [2, 2, 0, 0]
+}
