@@ -1,21 +1,26 @@
 # Notes
 
 ## Open questions about the spec
-None.
+- May the leftover take the named recipient past its cap? The ticket on handing it over doesn't
+  mention caps, so rule 2 stands, and just those handovers are refused. For 103 in steps of 5 between
+  two equals, naming one with a cap of 52 is refused, and naming one with a cap of 53 gives it 53.
 
 ## Rules that must always hold
 1. No unit is lost or made up: the shares and the leftover add up to the total, and the leftover is
-   smaller than a step.
-2. Nobody gets less than their floor, more than their cap, or a part of a step.
+   smaller than a step. When it's handed over, the amounts add up to the total exactly.
+2. Nobody gets less than their floor or more than their cap. Nobody gets a part of a step, except the
+   recipient who's named to take the leftover.
 3. Everyone is paid at the same rate for their weight, unless that rate would break their limit.
 4. Every share is less than one step from its exact value.
 5. A split's leftover steps go to the largest remainders, and a tie goes to the earlier key.
 6. Reordering the recipients changes no share, installment, derivation or refusal, nor who is tied.
+   Nor does it change anyone's amount in a handover, its sentence or its refusal.
 7. A split is refused only if its input is invalid or its limits can't be met, and the refusal says
    why.
 8. A derivation is true: its rounds, pins and remainder are the ones that gave the share. No key can
    add a line to an explanation or a refusal, or hide one.
-9. No request or payment makes the package panic or hang, in splitting, paying or explaining.
+9. No request, payment or key makes the package panic or hang, in splitting, paying, handing over or
+   explaining.
 10. A share is said to be tied, by its sentence and by `is_tied()`, exactly when its remainder is that
     of a share that won a leftover step, and also of one that didn't. The remainder is all that's over
     a whole step. A share that's pinned, or has no weight or no remainder, is never tied.
@@ -33,6 +38,10 @@ None.
     nothing.
 16. The same split and payments always give the same answers. A payment's time doesn't grow with its
     amount, or with how many came before.
+17. A handover gives the named recipient its share and the whole leftover, and everyone else just their
+    share. The split itself doesn't change.
+18. A handover is refused only if its key names no recipient, even with no leftover, or if the share
+    and the leftover together are more than that recipient's cap as it was given.
 
 ## Other rules
 - A negative total is refused. For a refund, split the size of it and negate the shares.
@@ -40,8 +49,9 @@ None.
   from the moved limits.
 - The piece that's smaller than a step counts toward the exact values. That can move a step: by
   weights of 7 and 3 in steps of 10, a total of 20 gives 10 and 10, but 29 gives 20 and 0.
-- A recipient with no weight gets only its floor, even if the request is then refused. So 10 between
-  a weight of 1 with a cap of 5 and a weight of 0 is refused, though 5 and 5 would break no limit.
+- The share of a recipient with no weight is only its floor, even if the request is then refused. So 10
+  between a weight of 1 with a cap of 5 and a weight of 0 is refused, though 5 and 5 would break no
+  limit.
 - A split has one step, which is the same for every recipient.
 - 103 by equal weights in steps of 5 has exact values of 51 1/2, shares of 50 and a leftover of 3.
   Only where the caps, lowered to whole steps, have no room for all of that leftover do the exact
@@ -59,3 +69,5 @@ None.
   running total may be below it until the total is in.
 - A tie belongs to the payment that settled it. One that pays no step early, such as a payment of 0,
   has no ties, and says of those who were paid early before that they're already ahead.
+- Rules 3 and 4 are about shares, and a leftover that's handed over comes on top. So 9 in steps of 5
+  among three equals has exact values of 3, and naming the one whose share is 5 gives it all 9.
