@@ -2,8 +2,8 @@
 
 part refusal_rules
 
-// Someone or something that gets a share. Keys have to differ, since they settle ties. A recipient
-// whose weight is 0 gets only its floor.
+// Someone or something that gets a share. Keys have to differ, since they settle ties. If its
+// weight is 0, its share is only its floor.
 pub data Recipient { key: Text, weight: Int, floor: Int = 0, cap: Int? = none }
 
 pub type Problem =
@@ -59,7 +59,7 @@ pub fn printable(key: Str) -> Text {
   text
 }
 
-fn quoted(key: Str) -> Text { "\"{printable(key)}\"" }
+pub fn quoted(key: Str) -> Text { "\"{printable(key)}\"" }
 
 fn Recipient.limits_text(self) -> Text {
   if @cap is some(cap) { "a floor of {@floor} and a cap of {cap}" } else { "a floor of {@floor}" }

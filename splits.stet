@@ -12,7 +12,7 @@ pub module
 must not panic
 must terminate
 
-part explain, payout, share_rules, proofs/splits, proofs/explain
+part explain, handover, payout, share_rules, proofs/splits, proofs/explain
 
 import ./fraction
 import ./pacing { Account, Progress }
@@ -40,7 +40,7 @@ pub data Share {
 }
 
 // The shares are in the order that the recipients were given. The leftover is the piece of the
-// total that's smaller than a step, which nobody gets. Each round divides what those who were
+// total that's smaller than a step, which is in no share. Each round divides what those who were
 // pinned in earlier rounds left, and the last one sets the exact values of all the others.
 pub type Split {
   pub readonly total: Int,

@@ -32,6 +32,7 @@ Share.is_tied
 Split.amounts
 Split.derivations
 Split.explain
+Split.hand_leftover_to
 Split.payout
 Split.share_of
 split
