@@ -71,3 +71,19 @@ test "any other key is shown as it is, and a share always keeps the key that it 
   expect pay.derivations()[0].starts_with(`HQ\"Zoë" 王 gets 1: `)
   expect pay.share_of("bo\r")?.recipient.key == "bo\r"
 }
+
+test "a handover's sentence and its refusals print a key in the same way" {
+  split = splits.split(
+    13,
+    [Recipient { key: "a\nb", weight: 1 }, Recipient { key: "c\rd", weight: 1, cap: 5 }],
+    step: 5,
+  )
+
+  (key, expected) = each(
+    ("a\nb", `a\u{a}b gets 8: its share of 5, and the leftover of 3.`),
+    ("c\rd", `"c\u{d}d" would get 8 with the leftover, but has a cap of 5`),
+    ("é\nf", `no recipient has the key "é\u{a}f"`),
+  )
+  text = (split.hand_leftover_to(key).sentence) catch problem { "{problem}" }
+  expect text == expected
+}
