@@ -1,5 +1,5 @@
-// Splits among a million recipients and pays them in installments, with numbers of every size, and
-// checks the answers with big integers, which can't overflow.
+// Splits among a million recipients, pays them in installments and hands over a leftover, with
+// numbers of every size, and checks the answers with big integers, which can't overflow.
 
 import big { Integer }
 import random
@@ -25,6 +25,7 @@ fn main() {
   run("a ladder of caps", Int.max_value(), ladder(), 1)
   run_all_tied()
   pay_equals()
+  hand_to_the_last()
 }
 
 // Long keys that start alike and aren't in order, which makes ties slow to settle.
@@ -126,6 +127,20 @@ fn pay_equals() {
   for at, installment in payout.pay(999_500_000).installments {
     check(installment.amount == if at < count / 2 { 1000 } else { 999 }, "each gets the rest")
   }
+}
+
+// The last recipient takes the longest to find.
+fn hand_to_the_last() {
+  recipients = List.filled_by(count, at => Recipient { key: key_for(at), weight: 1 })
+  split = splits.split(Int.max_value(), recipients, step: 1000)
+  last = count - 1
+  start = Clock.monotonic()
+  handover = split.hand_leftover_to(key_for(last))
+  Console.print("leftover: handed over in {(Clock.monotonic() - start).ms()} ms")
+
+  check(handover.amounts.sum() == split.total, "the amounts add up")
+  check(handover.amounts[last] == split.shares[last].amount + 807, "the last gets the leftover")
+  check(handover.amounts[..last] == split.amounts()[..last], "the others get their shares")
 }
 
 // Whether the running total is less than a step from its due.
