@@ -24,6 +24,39 @@ pub HandoverProblem is Shown {
 // cap. Its amount needn't be whole steps, so the cap counts as it was given. The split doesn't
 // change.
 pub fn Split.hand_leftover_to(self, key: Str) -> Handover fails HandoverProblem {
+  claim never panics
+  claim terminates
+  claim succeeds == any share in @shares {
+    share.recipient.key == key
+      and if share.recipient.cap is some(cap) { share.amount + @leftover <= cap }
+  }
+
+  claim if fails HandoverProblem(problem) { problem.is_true_of(self, key) }
+
+  // The named recipient gets the leftover and is told so, and everyone else gets just their share.
+  claim if succeeds {
+    result.amounts.size == @shares.size and every at, share in @shares {
+      result.amounts[at] == share.amount + if share.recipient.key == key { @leftover } else { 0 }
+    }
+  }
+
+  claim if succeeds {
+    every at, share in @shares {
+      if share.recipient.key == key {
+        result.sentence == handover_text(key, result.amounts[at], share.amount, @leftover)
+      }
+    }
+  }
+
+  // No unit is lost or made up, and nobody ends up outside their limits.
+  claim if succeeds { result.amounts.sum() == @total }
+  claim if succeeds {
+    every at, share in @shares {
+      result.amounts[at] >= share.recipient.floor
+        and if share.recipient.cap is some(cap) { result.amounts[at] <= cap }
+    }
+  }
+
   named = @shares.find_where(share => share.recipient.key == key) else fail :unknown_key(key)
   share = @shares[named]
   amount = share.amount + @leftover
@@ -31,7 +64,21 @@ pub fn Split.hand_leftover_to(self, key: Str) -> Handover fails HandoverProblem 
 
   var amounts = @amounts()
   amounts[named] = amount
-  ending = if @leftover == 0 { "there's no leftover" } else { "the leftover of {@leftover}" }
-  sentence = "{request.printable(key)} gets {amount}: its share of {share.amount}, and {ending}."
-  Handover { amounts, sentence }
+  Handover { amounts, sentence: handover_text(key, amount, share.amount, @leftover) }
+}
+
+fn handover_text(key: Str, amount: Int, share: Int, leftover: Int) -> Text {
+  ending = if leftover == 0 { "there's no leftover" } else { "the leftover of {leftover}" }
+  "{request.printable(key)} gets {amount}: its share of {share}, and {ending}."
+}
+
+pub spec fn HandoverProblem.is_true_of(self, split: Split, named: Str) -> Bool {
+  match self {
+    :unknown_key(key) => key == named and every share in split.shares { share.recipient.key != key }
+    :above_cap(key, amount, cap) => key == named and amount > cap and any share in split.shares {
+      share.recipient.key == key
+        and share.recipient.cap == cap
+        and amount == share.amount + split.leftover
+    }
+  }
 }

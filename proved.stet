@@ -1,13 +1,14 @@
-// Laws about `split` and `pay` that one call can't show. This file is only here for its proofs.
-// `split` claims that it succeeds exactly when `is_acceptable` is true.
+// Laws about `split`, `pay` and `hand_leftover_to` that one call can't show. This file is only here
+// for its proofs. `split` claims that it succeeds exactly when `is_acceptable` is true.
 
-part proofs/order, proofs/payout_order, proofs/refusals, proofs/round_order
+part proofs/handover_order, proofs/order, proofs/payout_order, proofs/refusals, proofs/round_order
 
 import ./pacing { Account, Position, Progress }
 import ./pinning
 import ./request
 import ./splits {
-  Division, Fraction, Installment, Payment, Payout, Problem, Recipient, Share, Split,
+  Division, Fraction, HandoverProblem, Installment, Payment, Payout, Problem, Recipient, Share,
+  Split,
 }
 
 // If any amounts at all would satisfy a well-formed request, it isn't refused.
@@ -166,6 +167,60 @@ pub fn order_changes_no_installment(
   }
 
   true
+}
+
+// If the leftover can be handed over in one order, it can in any, with the same amount for each
+// recipient and the same sentence.
+pub proof fn order_changes_no_handover(
+  total: Int,
+  recipients: [Recipient],
+  reordered: [Recipient],
+  step: Int,
+  key: Str,
+  from: Int,
+  to: Int,
+) {
+  require is_permutation(recipients, reordered)
+  require 0 <= from < recipients.size, 0 <= to < reordered.size, recipients[from] == reordered[to]
+  claim if splits.split(total, recipients, step) returns a
+      and splits.split(total, reordered, step) returns b
+      and a.hand_leftover_to(key) returns before {
+    b.hand_leftover_to(key) returns after
+      and before.amounts[from] == after.amounts[to]
+      and before.sentence == after.sentence
+  }
+
+  order_changes_no_derivation(total, recipients, reordered, step)
+  if splits.split(total, recipients, step) returns a
+      and splits.split(total, reordered, step) returns b {
+    shares_are_among(a, b)
+    handovers_agree(a, b, key)
+    prove a.shares[from] == b.shares[to]
+  }
+}
+
+// And if that's refused in one order, it's refused in any, with the same problem.
+pub proof fn order_changes_no_handover_refusal(
+  total: Int,
+  recipients: [Recipient],
+  reordered: [Recipient],
+  step: Int,
+  key: Str,
+) {
+  require is_permutation(recipients, reordered)
+  claim if splits.split(total, recipients, step) returns a
+      and splits.split(total, reordered, step) returns b
+      and a.hand_leftover_to(key) fails HandoverProblem(before) {
+    b.hand_leftover_to(key) fails HandoverProblem(after) and before == after
+  }
+
+  order_changes_no_derivation(total, recipients, reordered, step)
+  if splits.split(total, recipients, step) returns a
+      and splits.split(total, reordered, step) returns b {
+    shares_are_among(a, b)
+    shares_are_among(b, a)
+    handover_refusals_agree(a, b, key)
+  }
 }
 
 spec fn pay_the_same(a: Split, b: Split) -> Bool {

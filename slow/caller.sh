@@ -40,10 +40,19 @@ fn pay_out(total: Int, recipients: [Recipient], step: Int, payments: [Int]) -> T
   text
 }
 
+fn hand_over(total: Int, recipients: [Recipient], step: Int, key: Str) -> Text {
+  claim never panics
+
+  split = splits.split(total, recipients, step) catch problem { return "{problem}" }
+  handover = split.hand_leftover_to(key) catch problem { return "{problem}" }
+  "{handover.amounts} {handover.sentence}"
+}
+
 fn main() {
   recipients = [Recipient { key: "ann", weight: 1 }]
   Console.print(report(100, recipients, 1, "ann"))
   Console.print(pay_out(100, recipients, 1, [60, 40]))
+  Console.print(hand_over(103, recipients, 5, "ann"))
 }
 END
 stet prove --thorough
