@@ -21,13 +21,16 @@ fn main() {
   Console.print("{pay.amounts()}")
   Console.print(pay.explain())
 
-  // With a step, a piece of the total may be left over, and it's yours to place.
+  // With a step, a piece of the total may be left over, and you can name who takes it.
   coins = splits.split(
     103,
     [Recipient { key: "a", weight: 1 }, Recipient { key: "b", weight: 1 }],
     step: 5,
   )
   Console.print("{coins.amounts()}, and {coins.leftover} over")
+  handover = coins.hand_leftover_to("b")
+  Console.print("{handover.amounts}")
+  Console.print(handover.sentence)
 
   // If equal remainders can't all win a step, the keys decide, and those shares say so.
   bill = splits.split(100, [
@@ -54,6 +57,8 @@ bo gets 331: round 3 offers 551 × 3/5 = 330 3/5, and its remainder of 3/5 wins 
 cy gets 220: round 3 offers 551 × 2/5 = 220 2/5, and its remainder of 2/5 wins no leftover step.
 di gets 149: round 2 offers 700 × 1/6 = 116 2/3, so it's pinned at its floor of 149.
 [50, 50], and 3 over
+[50, 53]
+b gets 53: its share of 50, and the leftover of 3.
 [true, true, true]
 cy gets 33: round 1 offers 100 × 1/3 = 33 1/3, and its remainder of 1/3 wins no leftover step, in a tie that goes to the earlier key.
 ann gets 34: round 1 offers 100 × 1/3 = 33 1/3, and its remainder of 1/3 wins a leftover step, in a tie that goes to the earlier key.
@@ -97,6 +102,25 @@ line. Nothing is escaped for HTML.
 | `Pin` | The `round` that pinned a share, as an index into `rounds`, and what it `offered` |
 | `Division` | A round's `amount`, and the `weight` of those it's divided among |
 | `Fraction` | `whole + numerator / denominator`, which is put in lowest terms only when it's printed. `==` compares the parts, so 1/2 isn't 2/4 |
+
+## Handing over the leftover
+`split.hand_leftover_to(key)` gives that recipient the leftover on top of its share, so its amount
+needn't be whole steps. Everyone else gets just their share. The recipient may have no weight, so an
+account can be there only to collect the leftover. The split doesn't change: you can ask again with
+another key, and its installments still end with the leftover held.
+
+**A cap still holds,** as you gave it, and not lowered to a whole step. With a share of 50 and a
+leftover of 3, a cap of 53 has room, but a cap of 52 is refused: `"b" would get 53 with the leftover,
+but has a cap of 52`. A recipient with no cap can always take it. A key that names no recipient is
+refused too, even if the leftover is 0.
+
+For a million recipients, a handover took about 40 ms.
+
+| Name | What it is |
+|-|-|
+| `split.hand_leftover_to(key)` | Returns a `Handover`, or fails with a `HandoverProblem` |
+| `Handover` | Everyone's `amounts`, in the order that you gave, and one `sentence` about the named recipient |
+| `HandoverProblem` | `:unknown_key(key)` or `:above_cap(key, amount, cap)`, which you can match or print |
 
 ## Installments
 When the money arrives in parts, splitting each part drifts, and splitting the running total can take
@@ -192,6 +216,15 @@ For every input to `split`:
   they're tied. Nor does it change the rounds, the leftover, whether the request is refused, or the
   `Problem`.
 
+For every split, and every key that's named to take its leftover:
+- When it's handed over, there's one amount for each recipient, in order. The named recipient gets its
+  share and the leftover, and everyone else just their share.
+- Those amounts add up to the total exactly, and each is within its recipient's floor and cap.
+- It's refused exactly when no recipient has the key, or the share and the leftover together are more
+  than that recipient's cap. The `HandoverProblem` has the right case, key and numbers.
+- Reordering the recipients changes nobody's amount, nor the sentence, whether it's refused, or the
+  `HandoverProblem`.
+
 For every split that's paid out, and every run of payments:
 - After each payment, the running totals and what's held add up to the payments. Each running total is
   whole steps, and less than one step from its due.
@@ -203,8 +236,9 @@ For every split that's paid out, and every run of payments:
   has the right case and numbers, and the payout is left as it was.
 - Reordering the recipients changes nobody's installment, tie or sentence.
 
-Every call ends, and doesn't panic or overflow, given enough memory. That includes `pay`, `explain()`,
-`derivations()`, and printing a `Fraction`, a `Problem` or a `PaymentProblem`.
+Every call ends, and doesn't panic or overflow, given enough memory. That includes `pay`,
+`hand_leftover_to`, `explain()`, `derivations()`, and printing a `Fraction`, a `Problem`, a
+`PaymentProblem` or a `HandoverProblem`.
 
 ## Where the proofs stop
 - They're about the values, and the parts of a sentence that are named above. That a fraction is
@@ -221,11 +255,14 @@ Every call ends, and doesn't panic or overflow, given enough memory. That includ
   problem's numbers (tests/refusals.tests), and its words have only examples.
 - The words and numbers in an installment's sentence, which tests/payout_model.tests works out afresh.
   A `PaymentProblem`'s message has only examples.
+- How a handover's sentence and a `HandoverProblem`'s message put their keys and numbers into words,
+  which tests/handover_model.tests works out afresh.
 - That a key's unsafe characters are printed as codes (tests/keys.tests).
 - That reordering changes only the order of `explain()`'s lines (tests/order.tests).
 - That there are under 100 rounds, on four samples of a million recipients, one of which is made to
   need many (test/large.stet). That script also splits and explains for a million who are all tied,
-  and pays each of those splits out. No test limits time or memory.
+  pays each of those splits out, and hands a leftover to the last of a million. No test limits time or
+  memory.
 
 Amounts, exact values, ties and refusals are also compared with a slow model, in tests/model.tests,
 and installments with another, in tests/payout_model.tests.
