@@ -57,6 +57,8 @@ proof fn limits_leave_no_remainder(share: Share, rate: Division, step: Int) {
     }
 
     prove share.exact.scaled() == limit * rate.weight
+
+    // So the exact value is that limit, with no fraction.
     prove share.exact.whole == limit and share.exact.numerator == 0
   }
 }

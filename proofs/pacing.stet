@@ -76,6 +76,8 @@ proof fn spare_steps_have_takers(all: [Position], progress: Progress) {
   claim 0 <= spare_steps <= all.count(position => position.is_short(progress))
 
   shortfalls_add_up(all, progress)
+
+  // A step for each who is short would cover all that is spare.
   takers = all.count(position => position.is_short(progress))
   scaling_keeps_order(spare_steps, takers, progress.step)
 }
