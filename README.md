@@ -191,27 +191,29 @@ For every input to `split`:
 - There's one share for each recipient. The shares and the leftover add up to the total, and the
   leftover is smaller than a step.
 - Every share is a multiple of the step, and within its floor and cap.
-- Every exact value is the recipient's weight times one common rate, moved inside its limits from
-  step 1, and its `basis` says whether it was moved. The exact values add up to the total, unless the
-  limits have no room for the leftover, and then they add up to the rest.
+- Every exact value is the recipient's weight times one common rate, unless that would break its floor
+  or cap, moved inward to a whole step. Then it's that limit, and its `basis` says so.
+- The exact values add up to the total, or to the total less the leftover if the limits have no room
+  for that.
 - Every share is less than one step from its exact value.
 - Nobody who's rounded down has a larger remainder than someone who's rounded up, or the same
   remainder and an earlier key.
 - `is_tied()` is true exactly when a share is tied, and never if it's pinned, or has no weight or no
-  remainder. A tied share that won has the same remainder as any that lost, and an earlier key.
-- `rounds` and each `Pin` are a true record of step 2. A round divides what earlier pins left by the
-  weight of the others, and pins just those on the side that's out by more, or the floors in a tie.
-  A pin has its round and that round's offer. Every round but the last pins someone.
+  remainder. All tied shares have the same remainder, and those that won have the earlier keys.
+- `rounds` and each `Pin` are a true record. A round divides what's left among those who aren't pinned
+  yet. It then pins those below their floors or those above their caps, whichever side is out by more,
+  or the floors if they're level. A pin has its round and that round's offer. Every round but the last
+  pins someone.
 - `amounts()` has each share's amount, in the order that you gave. `share_of` finds the share with
   that key, and is none only if there isn't one. `has_extra_step()` says whether a share is above its
   exact value.
-- `derivations()` has a sentence for each share, in order, that begins with its key and amount,
-  unless the key has a character that's printed as a code. If the share was set by weight and has a
-  remainder, the sentence ends with that remainder and whether it won a step, followed by the words
-  about a tie if it's tied. No other sentence ends with those words.
-- A well-formed request is refused only if no amounts within step 1's limits could satisfy it. A
-  `Problem` is always true of the request, and of several it's the first in the order that NOTES.md
-  gives.
+- `derivations()` has a sentence for each share, in order, that begins with its key and amount. If the
+  share was set by weight and has a remainder, the sentence gives that remainder and whether it won a
+  step. It ends with the words about a tie exactly when the share is tied.
+- A request with distinct keys, no negative number and a step of at least 1 is refused only if no
+  shares in whole steps could meet its limits. Here, someone with no weight may have only their floor,
+  raised to a whole step.
+- A `Problem` is always true of the request. Of several, it's the first in the order that NOTES.md gives.
 - Reordering the recipients changes nobody's amount, exact value, basis or sentence, or whether
   they're tied. Nor does it change the rounds, the leftover, whether the request is refused, or the
   `Problem`.
@@ -230,8 +232,8 @@ For every split that's paid out, and every run of payments:
   whole steps, and less than one step from its due.
 - No payment takes anything back, or takes anyone past their share. Once the total is in, everyone has
   exactly their share.
-- There's one installment for each recipient, in order. Its amount, running total, due and standing are
-  those that the three steps under Installments give, and `is_tied()` is true exactly when it's tied.
+- There's one installment for each recipient, in order. Its amount, running total, due and standing
+  follow the three rules under Installments, and its field `tied` is true exactly when it's tied.
 - A payment is refused exactly when it's negative or more than is still to come. The `PaymentProblem`
   has the right case and numbers, and the payout is left as it was.
 - Reordering the recipients changes nobody's installment, tie or sentence.
@@ -241,13 +243,17 @@ Every call ends, and doesn't panic or overflow, given enough memory. That includ
 `PaymentProblem` or a `HandoverProblem`.
 
 ## Where the proofs stop
-- They're about the values, and the parts of a sentence that are named above. That a fraction is
-  *printed* as the right number is only tested.
+- **That installments come in the split's own step is only tested.** The rules above on whole steps,
+  dues and ties are proved for whatever step the payout works in.
+- That an installment's `is_tied()` returns its field `tied` is only tested. A share's `is_tied()` is
+  proved.
+- The proofs are about the values, and the parts of a sentence that are named above. That a fraction
+  is *printed* as the right number is only tested, and so is printing a key that has unsafe characters.
 - A `Fraction`, a `Division` or an `Installment` that you build yourself is checked at run time, and
   panics if its numbers are out of range, as with a denominator of 0.
-- Some guards are ruled out by the claims but still run. A caller can prove `claim never panics` and
-  use `must terminate`, as slow/caller.sh does, but `must not panic` in the caller's file rejects
-  those guards.
+- Your own code can call the package and still prove `claim never panics` and use `must terminate`, as
+  slow/caller.sh does. It can't use `must not panic`, which rejects some checks that the package still
+  makes at run time, though they're proved never to fail.
 
 ## What's only tested
 - The rest of the wording, and the printing of fractions. tests/wording.tests works out every line of
