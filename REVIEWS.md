@@ -48,3 +48,38 @@ still passed. The tests caught both, and the committed code has neither.
 - With `step: 1` in payout.stet's `progress_at`, running totals needn't be whole steps. The claims get
   their step from that same helper.
 - With `not @tied` in `Installment.is_tied`, every answer is wrong. The claims name only the field.
+
+## 2027-01-07, a second look, at 1406957
+**No bug found.** This one looked where the review above didn't.
+
+### What was tried
+It ran in a separate program that added the package with `stet add`.
+- Every possible run of payments for 3,839 small sets of shares, in steps of 1 and of 3, which is 3.6
+  million payments. Each added up, kept pace in the split's own step and took nothing back. At every
+  point, README.md's split for refunding a part had exactly the running totals as its shares.
+- 300,000 requests built from a known answer, with floors and caps between steps. All gave that answer.
+  Nothing changed on scaling the weights or the unit, setting the largest Int as a cap, or adding
+  someone with no weight or no room.
+- 20,000 requests with handovers and payments, as a development, ordinary and release build, and as
+  JavaScript and Wasm. They had numbers around 2^31, 2^53 and 2^63, and keys that sort differently in
+  UTF-16. All five printed the same bytes.
+- Ten ways for a caller to change or forge a `Split` or a `Payout`, or reach inside one. None compiles.
+  A request and its payments that were saved as JSON resume to an equal payout.
+- A million recipients in eight more shapes, among them floors and caps that are pinned by turns, and
+  one key of 30 MB. No call took over 1.5 s. The demo, slow/caller.sh and `stet release` pass too.
+
+### For the owner to decide
+Every call here answers as it's documented to, but a user could be hurt. The eight above are still open.
+
+9. **Should README.md's recipe for refunds cover a payment that comes after a refund?** Split 3 equally
+   among a, b and c. A payment of 1 goes to a, and a refund of 1 comes from a. The next payment of 1
+   goes to b. Refunding 1 "from a split of that part, with the running totals as its weights" then asks
+   a again, since running totals know nothing of refunds. So a got 1 and returns 2, while b keeps its 1,
+   with no warning. The payout also takes only 1 more, though the payer now owes all 3.
+10. **Should that recipe say to drop the floors and caps?** 100 by weights of 1 and 9, with a floor of 50
+    on the first, pays 25, 25 of a payment of 50. A caller who changes just the weights, as the recipe
+    says, is told to take back 50, 0. Without the floor it's 25, 25.
+11. **Should different keys always print differently?** A key with a line break and one with the text
+    `\u{a}` in its place print the same. So, to the eye, do `ann` with and without a zero-width space.
+    And a key can begin its own line with a false sentence about someone else: `ann gets 0: it has no
+    weight. bo gets 50: round 1 offers 100 × 1/2 = 50.` The amounts are right, and no line is added.
