@@ -1,3 +1,6 @@
+import random
+import ../tests/requests
+
 fn who(key: Str, weight: Int, floor: Int = 0, cap: Int? = none) -> Recipient {
   Recipient { key, weight, floor, cap }
 }
@@ -47,4 +50,120 @@ test "refunds in a row share one payout" {
   expect ledger.refund(10) == [5, 4, 1]
   expect ledger.refund(1) == [0, 1, 0]
   expect ledger.refund(3) == [1, 1, 1]
+}
+
+type Move = pay(Int) | hand_over(Text) | refund(Int)
+
+// What someone who only watches the money knows. A row is the refunds since the last payment or
+// handover.
+data Books {
+  split: Split,
+  holdings: List<Int>,
+  refund_step: Int,
+  received: Int = 0,
+  refunded: Int = 0,
+  returned: Int = 0,
+  row: Payout? = none,
+}
+
+fn Books.new(split: Split) -> Books {
+  Books { split, holdings: List.filled(split.shares.size, 0), refund_step: split.step }
+}
+
+// Makes the move, and checks what must hold however a refund is shared out.
+fn Books.watch(edit self, edit ledger: Ledger, move: Move) {
+  match move {
+    :pay(payment) => {
+      @note_given(ledger.pay(payment))
+      @received += payment
+    }
+    :hand_over(key) => {
+      amounts = ledger.hand_leftover_to(key) catch _ { return }
+      @note_given(amounts)
+      if amounts.sum() > 0 { @refund_step = 1 }
+    }
+    :refund(refund) => {
+      amounts = ledger.refund(refund)
+      @refunded += refund
+      for at, amount in amounts {
+        expect 0 <= amount <= @holdings[at] and amount % @refund_step == 0
+      }
+
+      expect amounts == @next_installments()
+      for at, amount in amounts { @holdings[at] -= amount }
+      @returned += amounts.sum()
+      expect 0 <= @refunded - @returned < @refund_step
+    }
+  }
+
+  if @refunded == @received { expect @holdings.all(holding => holding == 0) }
+}
+
+fn Books.note_given(edit self, amounts: [Int]) {
+  for at, amount in amounts { @holdings[at] += amount }
+  @row = none
+}
+
+// What the row's payout gives once all that's been refunded has gone into it. With no weights, the
+// floors make its shares the holdings outright. Its leftover is the piece that nobody was given.
+fn Books.next_installments(edit self) -> List<Int> {
+  holders = List.filled_by(@holdings.size, at => {
+    who(@split.shares[at].recipient.key, 0, floor: @holdings[at])
+  })
+
+  var row = @row else splits.split(@received - @returned, holders, @refund_step).payout()
+  amounts = row.pay(@refunded - @returned - row.received % row.step).amounts()
+  @row = row
+  amounts
+}
+
+// Many amounts are a step or so, and many are all that's left, or nearly.
+fn amount_up_to(edit rng: random.Rng, most: Int, step: Int) -> Int {
+  limit = if rng.below(2) == 0 { most } else { min(most / 3, step) * 3 }
+  if limit == 0 or rng.below(3) == 0 { return most - rng.below(min(most, 2) + 1) }
+  rng.below(limit)
+}
+
+fn Books.any_move(self, edit rng: random.Rng) -> Move {
+  if rng.below(5) == 0 and not @split.shares.is_empty() {
+    return :hand_over(@split.shares[rng.below(@split.shares.size)].recipient.key)
+  }
+
+  if rng.below(2) == 0 {
+    :pay(amount_up_to(edit rng, @split.total - @received, @split.step))
+  } else {
+    :refund(amount_up_to(edit rng, @received - @refunded, @split.step))
+  }
+}
+
+test "in any mix of moves, nobody returns more than they hold, and in the end all hold 0" (
+  seed: u64,
+) {
+  var rng = random.new(seed)
+  for _ in 0..20 {
+    request = requests.well_formed(edit rng)
+    split = splits.split(request.total, request.recipients, request.step) catch _ { continue }
+    var ledger = Ledger(split), books = Books(split)
+    for _ in 0..rng.below(16) { books.watch(edit ledger, books.any_move(edit rng)) }
+    books.watch(edit ledger, :refund(books.received - books.refunded))
+  }
+}
+
+fn watch_every_run(ledger: Ledger, books: Books, length: Int) {
+  if length == 0 { return }
+
+  var moves: List<Move> = [:hand_over("a"), :hand_over("house")]
+  for payment in 1..=books.split.total - books.received { moves.push(:pay(payment)) }
+  for refund in 1..=books.received - books.refunded { moves.push(:refund(refund)) }
+  for move in moves {
+    var next_ledger = copy ledger, next_books = copy books
+    next_books.watch(edit next_ledger, move)
+    watch_every_run(next_ledger, next_books, length - 1)
+  }
+}
+
+test "that goes for every run of five moves on a split of 8" {
+  recipients = [who("b", 2), who("a", 1, floor: 3), who("house", 0)]
+  split = splits.split(8, recipients, step: each(1, 2, 3))
+  watch_every_run(Ledger(split), Books(split), 5)
 }
