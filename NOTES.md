@@ -1,9 +1,10 @@
 # Notes
 
 ## Open questions about the spec
-- May the leftover take the named recipient past its cap? The ticket on handing it over doesn't
-  mention caps, so rule 2 stands, and just those handovers are refused. For 103 in steps of 5 between
-  two equals, naming one with a cap of 52 is refused, and naming one with a cap of 53 gives it 53.
+- When may a leftover be handed over, in the recipe for refunds? The ticket doesn't say. Before the
+  whole total is in, after all of it is refunded or a second time, someone would still hold it once
+  everything was refunded. So rule 19 stands, and the recipe refuses just those handovers, if the
+  leftover is above 0. `hand_leftover_to` itself knows nothing of payments.
 
 ## Rules that must always hold
 1. No unit is lost or made up: the shares and the leftover add up to the total, and the leftover is
@@ -42,9 +43,11 @@
     share. The split itself doesn't change.
 18. A handover is refused only if its key names no recipient, even with no leftover, or if the share
     and the leftover together are more than that recipient's cap as it was given.
+19. By README.md's recipe for refunds, nobody ever returns more than they hold, and once all that was
+    received is refunded, everyone holds 0.
 
 ## Other rules
-- A negative total is refused. For a refund, split the size of it and negate the shares.
+- A negative total is refused. To take money back, follow README.md's recipe for refunds.
 - A limit moves inward to a whole step, so a floor is raised and a cap is lowered. Exact values come
   from the moved limits.
 - The piece that's smaller than a step counts toward the exact values. That can move a step: by
@@ -71,3 +74,7 @@
   has no ties, and says of those who were paid early before that they're already ahead.
 - Rules 3 and 4 are about shares, and a leftover that's handed over comes on top. So 9 in steps of 5
   among three equals has exact values of 3, and naming the one whose share is 5 gives it all 9.
+- In the recipe for refunds, a payment of 0 or a handover of 0 also makes the next refund start afresh.
+  A call that's refused changes nothing.
+- A leftover is handed over whole, even if a part of it has been refunded. That part waits, and joins
+  the next refund.

@@ -2,7 +2,7 @@
 Splits a whole amount, such as cents, pixels or workers, among weighted recipients without losing a
 unit. Each recipient may have a floor and a cap, and shares may come in steps. You get the shares
 and how each was reached, or the reason that the limits can't be met. A split can also be paid out
-in installments.
+in installments, and refunded.
 
 Add it to your project with `stet add PATH_TO_THIS_FOLDER local/splits`. That checks the proof that
 it can't panic, which may take a minute the first time.
@@ -169,12 +169,6 @@ as one that this payment paid early, and one that it left waiting.
 sum isn't enough: with shares of 2, 2, 1 and 1, payments of 3 and 1 leave 2, 1, 1 and 0, but one
 payment of 4 leaves 2, 2, 0 and 0.
 
-**Partial refunds work the same way.** Start a second payout of the split that was paid, `pay` it the
-size of each refund, and take each installment back from its recipient. Nobody returns more than their
-share, and once all of it is refunded, everyone has returned exactly that. If only part of the split
-was paid, refund from a split of that part, with the running totals as its weights. Otherwise someone
-could be asked for a step that they never got.
-
 A payment's time doesn't grow with its amount, or with how many came before. For a million recipients
 it took 0.3 to 0.7 s on the machine above, which is less than their split did.
 
@@ -185,6 +179,130 @@ it took 0.3 to 0.7 s on the machine above, which is less than their split did.
 | `Payment` | `installments` and `amounts()`, in the order that you gave, `held`, `to_come`, `paid` and `sum_of_shares`. `derivations()` has a sentence for each installment. Later payments don't change it |
 | `Installment` | `key`, `share`, the `amount` that it gets now, `running_total`, `due`, `is_tied()`, and a `standing` of `:no_share`, `:at_due`, `:already_ahead`, `:paid_early(due_at)` or `:waiting(due_at)` |
 | `PaymentProblem` | `:negative_payment(payment)` or `:payment_too_large(payment, to_come)`, which you can match or print |
+
+## Refunds
+This recipe is for any mix of payments and refunds. Keep track of what each recipient *holds*: all that
+it was given, with any leftover, less all that it has returned.
+
+1. Refunds are paid out as installments of a split of what's held, with the holdings as its weights.
+   Floors and caps play no part.
+2. Refunds in a row share one payout. After a payment or a handover, the next refund starts afresh from
+   what's held then.
+3. They come in the split's steps, or in steps of 1 once a leftover above 0 has been handed over. A
+   piece smaller than a step waits and joins the next refund, even if a payment comes between.
+4. All that was received can be refunded, including a piece that no recipient has been given. That piece
+   stays in `waiting`, since a later payment would still give it to someone.
+
+Nobody returns more than they hold, and once all that was received is refunded, everyone holds 0.
+`Ledger` isn't part of the package, so copy it. It's also in demo/refunds.stet.
+
+```stet
+// Pays a split out, and takes refunds from what its recipients hold.
+
+import local/splits { Payout, Recipient, Split }
+
+type LedgerProblem = refund_out_of_range | leftover_not_in_hand
+
+// Each method returns how much goes to each recipient, or comes back from it.
+type Ledger {
+  split: Split,
+  payout: Payout,
+  holdings: List<Int>,  // All that each was given, less all that it has returned.
+  refunded: Int = 0,
+  waiting: Int = 0,  // The piece of what's refunded that no recipient has returned.
+  is_handed_over: Bool = false,
+  refunds: Payout? = none,  // Refunds in a row share this.
+}
+
+fn Ledger.new(split: Split) -> Ledger {
+  Ledger { split, payout: split.payout(), holdings: List.filled(split.shares.size, 0) }
+}
+
+fn Ledger.pay(edit self, payment: Int) -> List<Int> {
+  amounts = @payout.pay(payment).amounts()
+  @give(amounts)
+  amounts
+}
+
+fn Ledger.hand_leftover_to(edit self, key: Str) -> List<Int> {
+  handover = @split.hand_leftover_to(key)
+  if @split.leftover > 0 {
+    is_in_hand = @payout.received == @split.total and @refundable() > 0 and not @is_handed_over
+    if not is_in_hand { fail LedgerProblem.leftover_not_in_hand }
+    @is_handed_over = true
+  }
+
+  amounts = List.filled_by(@holdings.size, at => handover.amounts[at] - @split.shares[at].amount)
+  @give(amounts)
+  amounts
+}
+
+fn Ledger.refund(edit self, refund: Int) -> List<Int> {
+  if refund < 0 or refund > @refundable() { fail LedgerProblem.refund_out_of_range }
+
+  var refunds = @refunds.take() else @split_of_holdings().payout()
+  owed = @waiting + refund
+  @waiting = owed % refunds.step
+  amounts = refunds.pay(owed - @waiting).amounts()
+  for at, amount in amounts { @holdings[at] -= amount }
+  @refunded += refund
+  @refunds = refunds
+  amounts
+}
+
+fn Ledger.refundable(self) -> Int { @payout.received - @refunded }
+
+fn Ledger.give(edit self, amounts: [Int]) {
+  for at, amount in amounts { @holdings[at] += amount }
+  @refunds = none
+}
+
+// With no floors or caps, each share is exactly what its recipient holds.
+fn Ledger.split_of_holdings(self) -> Split {
+  holders = List.filled_by(@holdings.size, at => Recipient {
+    key: @split.shares[at].recipient.key,
+    weight: @holdings[at],
+  })
+
+  splits.split(@holdings.sum(), holders, step: if @is_handed_over { 1 } else { @split.step })
+}
+
+fn main() {
+  split = splits.split(
+    103,
+    [
+      Recipient { key: "a", weight: 1 },
+      Recipient { key: "b", weight: 1 },
+      Recipient { key: "house", weight: 0 },
+    ],
+    step: 5,
+  )
+
+  var ledger = Ledger(split)
+  Console.print("Paying 22 gives {ledger.pay(22)}.")
+  Console.print("Refunding 7 takes {ledger.refund(7)}, and {ledger.waiting} waits.")
+  Console.print("Paying 81 gives {ledger.pay(81)}.")
+  Console.print("Refunding 3 takes {ledger.refund(3)}.")
+  Console.print("Handing over the leftover gives {ledger.hand_leftover_to("house")}.")
+  Console.print("Refunding 40 takes {ledger.refund(40)}.")
+  Console.print("Refunding 53 takes {ledger.refund(53)}, which leaves {ledger.holdings}.")
+}
+```
+```text
+Paying 22 gives [10, 10, 0].
+Refunding 7 takes [5, 0, 0], and 2 waits.
+Paying 81 gives [40, 40, 0].
+Refunding 3 takes [0, 5, 0].
+Handing over the leftover gives [0, 0, 3].
+Refunding 40 takes [20, 19, 1].
+Refunding 53 takes [25, 26, 2], which leaves [0, 0, 0].
+```
+**A refund doesn't reopen the payout,** so what's still to come stays the same. If 1 of 3 is paid and
+then refunded, the payout takes only 2 more, and shares them out as if there had been no refund.
+
+`Ledger` hands a leftover over just once, after the whole total is in, and not if all of it has been
+refunded. Otherwise someone would hold money that isn't there. To resume a `Ledger` later, make its
+payments, handovers and refunds again in order.
 
 ## What's proved
 For every input to `split`:
@@ -263,6 +381,8 @@ Every call ends, and doesn't panic or overflow, given enough memory. That includ
   A `PaymentProblem`'s message has only examples.
 - How a handover's sentence and a `HandoverProblem`'s message put their keys and numbers into words,
   which tests/handover_model.tests works out afresh.
+- The recipe for refunds. demo/refunds.tests keeps its own books through drawn runs of payments,
+  handovers and refunds, and test/readme.sh checks that the example above is the code that's tested.
 - That a key's unsafe characters are printed as codes (tests/keys.tests).
 - That reordering changes only the order of `explain()`'s lines (tests/order.tests).
 - That there are under 100 rounds, on four samples of a million recipients, one of which is made to

@@ -1,42 +1,71 @@
-// Pays a split out and refunds it, by README.md's recipe.
+// Pays a split out, and takes refunds from what its recipients hold.
 
 import splits { Payout, Recipient, Split }
 
-// Each method that moves money returns how much goes to each recipient, or comes back from it.
-type Ledger { split: Split, payout: Payout, running_totals: List<Int>, refunds: Payout? = none }
+type LedgerProblem = refund_out_of_range | leftover_not_in_hand
+
+// Each method returns how much goes to each recipient, or comes back from it.
+type Ledger {
+  split: Split,
+  payout: Payout,
+  holdings: List<Int>,  // All that each was given, less all that it has returned.
+  refunded: Int = 0,
+  waiting: Int = 0,  // The piece of what's refunded that no recipient has returned.
+  is_handed_over: Bool = false,
+  refunds: Payout? = none,  // Refunds in a row share this.
+}
 
 fn Ledger.new(split: Split) -> Ledger {
-  Ledger { split, payout: split.payout(), running_totals: List.filled(split.shares.size, 0) }
+  Ledger { split, payout: split.payout(), holdings: List.filled(split.shares.size, 0) }
 }
 
 fn Ledger.pay(edit self, payment: Int) -> List<Int> {
-  answer = @payout.pay(payment)
-  @running_totals = answer.installments.map(each => each.running_total)
-  @refunds = none
-  answer.amounts()
+  amounts = @payout.pay(payment).amounts()
+  @give(amounts)
+  amounts
 }
 
 fn Ledger.hand_leftover_to(edit self, key: Str) -> List<Int> {
   handover = @split.hand_leftover_to(key)
-  List.filled_by(@split.shares.size, at => handover.amounts[at] - @split.shares[at].amount)
+  if @split.leftover > 0 {
+    is_in_hand = @payout.received == @split.total and @refundable() > 0 and not @is_handed_over
+    if not is_in_hand { fail LedgerProblem.leftover_not_in_hand }
+    @is_handed_over = true
+  }
+
+  amounts = List.filled_by(@holdings.size, at => handover.amounts[at] - @split.shares[at].amount)
+  @give(amounts)
+  amounts
 }
 
 fn Ledger.refund(edit self, refund: Int) -> List<Int> {
-  var refunds = @refunds.take() else @paid_part().payout()
-  amounts = refunds.pay(refund).amounts()
+  if refund < 0 or refund > @refundable() { fail LedgerProblem.refund_out_of_range }
+
+  var refunds = @refunds.take() else @split_of_holdings().payout()
+  owed = @waiting + refund
+  @waiting = owed % refunds.step
+  amounts = refunds.pay(owed - @waiting).amounts()
+  for at, amount in amounts { @holdings[at] -= amount }
+  @refunded += refund
   @refunds = refunds
   amounts
 }
 
-fn Ledger.paid_part(self) -> Split {
-  if @payout.received == @split.total { return @split }
+fn Ledger.refundable(self) -> Int { @payout.received - @refunded }
 
-  recipients = List.filled_by(@split.shares.size, at => Recipient {
-    ..@split.shares[at].recipient,
-    weight: @running_totals[at],
+fn Ledger.give(edit self, amounts: [Int]) {
+  for at, amount in amounts { @holdings[at] += amount }
+  @refunds = none
+}
+
+// With no floors or caps, each share is exactly what its recipient holds.
+fn Ledger.split_of_holdings(self) -> Split {
+  holders = List.filled_by(@holdings.size, at => Recipient {
+    key: @split.shares[at].recipient.key,
+    weight: @holdings[at],
   })
 
-  splits.split(@payout.received, recipients, @split.step)
+  splits.split(@holdings.sum(), holders, step: if @is_handed_over { 1 } else { @split.step })
 }
 
 fn main() {
@@ -52,5 +81,10 @@ fn main() {
 
   var ledger = Ledger(split)
   Console.print("Paying 22 gives {ledger.pay(22)}.")
-  Console.print("Refunding 7 takes {ledger.refund(7)}.")
+  Console.print("Refunding 7 takes {ledger.refund(7)}, and {ledger.waiting} waits.")
+  Console.print("Paying 81 gives {ledger.pay(81)}.")
+  Console.print("Refunding 3 takes {ledger.refund(3)}.")
+  Console.print("Handing over the leftover gives {ledger.hand_leftover_to("house")}.")
+  Console.print("Refunding 40 takes {ledger.refund(40)}.")
+  Console.print("Refunding 53 takes {ledger.refund(53)}, which leaves {ledger.holdings}.")
 }

@@ -38,10 +38,18 @@ test "a leftover that was handed over comes back too, in steps of 1" {
 test "less than a step waits for the next refund, even if a payment comes between" {
   var ledger = Ledger(splits.split(100, [who("a", 1), who("b", 1)], step: 5))
   expect ledger.pay(22) == [10, 10]
-  expect ledger.refund(7) == [5, 0]
+  expect ledger.refund(7) == [5, 0] and ledger.waiting == 2
   expect ledger.pay(10) == [5, 5]
   expect ledger.refund(3) == [0, 5]
-  expect ledger.refund(22) == [10, 10]
+  expect ledger.refund(22) == [10, 10] and ledger.holdings == [0, 0]
+}
+
+test "a refunded piece that nobody was given comes back once a payment has given it" {
+  var ledger = with_a_house()
+  expect ledger.pay(22) == [10, 10, 0]
+  expect ledger.refund(22) == [10, 10, 0]
+  expect ledger.pay(3) == [5, 0, 0]
+  expect ledger.refund(3) == [5, 0, 0]
 }
 
 test "refunds in a row share one payout" {
@@ -50,6 +58,38 @@ test "refunds in a row share one payout" {
   expect ledger.refund(10) == [5, 4, 1]
   expect ledger.refund(1) == [0, 1, 0]
   expect ledger.refund(3) == [1, 1, 1]
+}
+
+test "a refund that's negative or too large is refused, and changes nothing" {
+  var ledger = with_a_house()
+  _ = ledger.pay(22)
+  _ = ledger.refund(7)
+  before = ledger
+  expect ledger.refund(each(Int.min_value(), -1, 16, Int.max_value())) fails :refund_out_of_range
+  expect ledger == before
+}
+
+test "a leftover can't be handed over before it's in, a second time or after a full refund" {
+  var ledger = with_a_house()
+  _ = ledger.pay(102)
+  expect ledger.hand_leftover_to("house") fails :leftover_not_in_hand
+  _ = ledger.pay(1)
+
+  var refunded = copy ledger
+  expect refunded.refund(103) == [50, 50, 0]
+  expect refunded.hand_leftover_to("house") fails :leftover_not_in_hand
+
+  expect ledger.refund(101) == [50, 50, 0]
+  expect ledger.hand_leftover_to("house") == [0, 0, 3]
+  expect ledger.hand_leftover_to("a") fails :leftover_not_in_hand
+  expect ledger.refund(2) == [0, 0, 3]
+}
+
+test "handing over a leftover of 0 keeps the split's step" {
+  var ledger = Ledger(splits.split(100, [who("a", 1), who("b", 1)], step: 5))
+  _ = ledger.pay(100)
+  expect ledger.hand_leftover_to("b") == [0, 0]
+  expect ledger.refund(7) == [5, 0]
 }
 
 type Move = pay(Int) | hand_over(Text) | refund(Int)
