@@ -87,3 +87,20 @@ test "a handover's sentence and its refusals print a key in the same way" {
   text = (split.hand_leftover_to(key).sentence) catch problem { "{problem}" }
   expect text == expected
 }
+
+test "a key that spells a code doesn't print like the key that has that character" {
+  keys = ["a\nb", `a\u{a}b`, `C:\users`]
+  pay = splits.split(3, keys.map(key => Recipient { key, weight: 1 }))
+  expect pay.derivations() == [
+    `a\u{a}b gets 1: round 1 offers 3 × 1/3 = 1.`,
+    `a\u{5c}u{a}b gets 1: round 1 offers 3 × 1/3 = 1.`,
+    `C:\users gets 1: round 1 offers 3 × 1/3 = 1.`,
+  ]
+
+  expect pay.shares.map(share => share.recipient.key) == ["a\nb", `a\u{a}b`, `C:\users`]
+}
+
+test "nor does it in a refusal" {
+  who = Recipient { key: `a\u{a}b`, weight: 1 }
+  expect printed([who, who]) == `more than one recipient has the key "a\u{5c}u{a}b"`
+}
