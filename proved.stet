@@ -223,6 +223,13 @@ pub proof fn order_changes_no_handover_refusal(
   }
 }
 
+// Every sentence and refusal names a key in one of these two ways.
+pub proof fn different_keys_print_differently(a: Str, b: Str) {
+  require a != b
+  claim request.printable(a) != request.printable(b)
+  claim request.quoted(a) != request.quoted(b)
+}
+
 spec fn pay_the_same(a: Split, b: Split) -> Bool {
   every x in a.shares {
     every y in b.shares {

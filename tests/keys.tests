@@ -104,3 +104,24 @@ test "nor does it in a refusal" {
   who = Recipient { key: `a\u{a}b`, weight: 1 }
   expect printed([who, who]) == `more than one recipient has the key "a\u{5c}u{a}b"`
 }
+
+// Every key of up to four pieces, each a part of a code or a character that needs one.
+fn keys_like_codes() -> List<Text> {
+  var keys: List<Text> = [""]
+  for _ in 0..4 {
+    pieces = ["", `\`, "u", "\{", `u{a}`, `u{5c}`, "\n", "é"]
+    keys = Set.of(keys.flat_map(key => pieces.map(piece => "{key}{piece}"))).keys()
+  }
+
+  keys
+}
+
+// The brackets pick out the lines that name the key.
+test "no line about a key is also a line about another" {
+  var owners = Map<Text, Text>()
+  for key in keys_like_codes() {
+    for line in lines_about("<{key}>").filter(line => line.contains("<")) {
+      expect owners.get_or_insert(line, key) == key
+    }
+  }
+}
