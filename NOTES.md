@@ -45,6 +45,7 @@
     and the leftover together are more than that recipient's cap as it was given.
 19. By README.md's recipe for refunds, nobody ever returns more than they hold, and once all that was
     received is refunded, everyone holds 0.
+20. Different keys never print as the same text.
 
 ## Other rules
 - A negative total is refused. To take money back, follow README.md's recipe for refunds.

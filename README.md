@@ -91,7 +91,12 @@ short keys took about 1 s. test/large.stet prints those times, and peaked at abo
 
 A key may be any text. Where it's printed, a control character, a line separator or a mark that
 changes the text's direction is written as its code, such as `\u{a}`, so a key can't add or hide a
-line. Nothing is escaped for HTML.
+line. A backslash that's followed by `u{` is written as `\u{5c}`, so different keys never print as the
+same text. Nothing is escaped for HTML.
+
+**Keys can still look alike or read like a sentence,** as `ann` with and without a zero-width space do,
+or the key `ann gets 0: it has no weight. bo`. So a program should go by the key itself, and not by
+the printed text.
 
 | Name | What it is |
 |-|-|
@@ -356,6 +361,8 @@ For every split that's paid out, and every run of payments:
   has the right case and numbers, and the payout is left as it was.
 - Reordering the recipients changes nobody's installment, tie or sentence.
 
+Different keys never print as the same text. A key with no unsafe character and no `\u{` prints as it is.
+
 Every call ends, and doesn't panic or overflow, given enough memory. That includes `pay`,
 `hand_leftover_to`, `explain()`, `derivations()`, and printing a `Fraction`, a `Problem`, a
 `PaymentProblem` or a `HandoverProblem`.
@@ -366,7 +373,7 @@ Every call ends, and doesn't panic or overflow, given enough memory. That includ
 - That an installment's `is_tied()` returns its field `tied` is only tested. A share's `is_tied()` is
   proved.
 - The proofs are about the values, and the parts of a sentence that are named above. That a fraction
-  is *printed* as the right number is only tested, and so is printing a key that has unsafe characters.
+  is *printed* as the right number is only tested.
 - A `Fraction`, a `Division` or an `Installment` that you build yourself is checked at run time, and
   panics if its numbers are out of range, as with a denominator of 0.
 - Your own code can call the package and still prove `claim never panics` and use `must terminate`, as
@@ -383,7 +390,8 @@ Every call ends, and doesn't panic or overflow, given enough memory. That includ
   which tests/handover_model.tests works out afresh.
 - The recipe for refunds. demo/refunds.tests keeps its own books through drawn runs of payments,
   handovers and refunds, and test/readme.sh checks that the example above is the code that's tested.
-- That a key's unsafe characters are printed as codes (tests/keys.tests).
+- That a key's codes have the right digits, and that each sentence and refusal prints its key in that
+  way (tests/keys.tests).
 - That reordering changes only the order of `explain()`'s lines (tests/order.tests).
 - That there are under 100 rounds, on four samples of a million recipients, one of which is made to
   need many (test/large.stet). That script also splits and explains for a million who are all tied,

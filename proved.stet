@@ -1,5 +1,6 @@
-// Laws about `split`, `pay` and `hand_leftover_to` that one call can't show. This file is only here
-// for its proofs. `split` claims that it succeeds exactly when `is_acceptable` is true.
+// Laws about `split`, `pay`, `hand_leftover_to` and printing a key that one call can't show. This
+// file is only here for its proofs. `split` claims that it succeeds exactly when `is_acceptable` is
+// true.
 
 part proofs/handover_order, proofs/order, proofs/payout_order, proofs/refusals, proofs/round_order
 
@@ -228,6 +229,8 @@ pub proof fn different_keys_print_differently(a: Str, b: Str) {
   require a != b
   claim request.printable(a) != request.printable(b)
   claim request.quoted(a) != request.quoted(b)
+
+  if request.spelling(a) == request.spelling(b) { request.only_one_key_fits(a, b) }
 }
 
 spec fn pay_the_same(a: Split, b: Split) -> Bool {

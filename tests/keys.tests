@@ -45,7 +45,8 @@ fn printed(recipients: [Recipient]) -> Text {
 }
 
 fn changes_only_its_own_name(key: Str) -> Bool {
-  name = key.chars.map(c => if c.is_unsafe_to_print() { "\\u\{{Int(c).hex(1)}}" } else { "{c}" })
+  marked = key.replace(`\u{`, `\u{5c}u{`)
+  name = marked.chars.map(c => if c.is_unsafe_to_print() { "\\u\{{Int(c).hex(1)}}" } else { "{c}" })
   lines_about(key) == lines_about("KEY").map(line => line.replace("KEY", name.join("")))
 }
 
@@ -83,6 +84,7 @@ test "a handover's sentence and its refusals print a key in the same way" {
     ("a\nb", `a\u{a}b gets 8: its share of 5, and the leftover of 3.`),
     ("c\rd", `"c\u{d}d" would get 8 with the leftover, but has a cap of 5`),
     ("é\nf", `no recipient has the key "é\u{a}f"`),
+    (`a\u{a}b`, `no recipient has the key "a\u{5c}u{a}b"`),
   )
   text = (split.hand_leftover_to(key).sentence) catch problem { "{problem}" }
   expect text == expected
@@ -124,4 +126,8 @@ test "no line about a key is also a line about another" {
       expect owners.get_or_insert(line, key) == key
     }
   }
+}
+
+test "only a backslash that would seem to start a code is written as one" {
+  for key in keys_like_codes() { expect changes_only_its_own_name(key) }
 }

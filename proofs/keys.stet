@@ -1,0 +1,65 @@
+// Why different keys print differently: whatever looks like a code in the text is one, so the text
+// can be read back a character at a time.
+
+part of request
+
+// What `printable` writes, from the front, so that a proof can follow it by induction.
+pub spec fn spelling(key: Str) -> [u8] {
+  decreases key.size
+
+  (c, size) = key.decode_char(0) else return []
+  start = if needs_code_first(key) { code_for(c) } else { key[..size] }
+  start + spelling(key[size..])
+}
+
+spec fn needs_code_first(key: Str) -> Bool {
+  key.decode_char(0) is some((c, _)) and (c.is_unsafe_to_print() or key.starts_with(code_start))
+}
+
+proof fn plain_key_is_its_spelling(key: Str) {
+  require not key.chars.any(c => c.is_unsafe_to_print()), not key.contains(code_start)
+  claim spelling(key) == key
+  decreases key.size
+
+  if key.decode_char(0) is some((_, size)) {
+    prove every at in 0..=key.size - size {
+      if appears_at(key[size..], code_start, at) { appears_at(key, code_start, at + size) }
+    }
+
+    plain_key_is_its_spelling(key[size..])
+  }
+}
+
+proof fn only_codes_look_like_codes(key: Str) {
+  claim spelling(key).starts_with(code_start) == needs_code_first(key)
+}
+
+proof fn only_one_code_fits(a: Char, b: Char, after_a: [u8], after_b: [u8]) {
+  require code_for(a).bytes + after_a == code_for(b).bytes + after_b
+  claim a == b and after_a == after_b
+}
+
+proof fn only_one_start_fits(a: Str, b: Str, first: Char, size_a: Int, size_b: Int) {
+  require a.decode_char(0) == (first, size_a), b.decode_char(0) == (first, size_b)
+  claim a[..size_a] == b[..size_b]
+}
+
+pub proof fn only_one_key_fits(a: Str, b: Str) {
+  require spelling(a) == spelling(b)
+  claim a == b
+  decreases a.size
+
+  if a.decode_char(0) is some((first_a, size_a)) and b.decode_char(0) is some((first_b, size_b)) {
+    only_codes_look_like_codes(a)
+    only_codes_look_like_codes(b)
+    if needs_code_first(a) {
+      only_one_code_fits(first_a, first_b, spelling(a[size_a..]), spelling(b[size_b..]))
+      only_one_start_fits(a, b, first_a, size_a, size_b)
+    } else {
+      prove a[0] == b[0] and size_a == size_b
+    }
+
+    prove a[..size_a] == b[..size_b]
+    only_one_key_fits(a[size_a..], b[size_b..])
+  }
+}
