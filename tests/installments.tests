@@ -90,6 +90,12 @@ test "a next step that's due at the tied point isn't tied if its recipient has i
   expect payment.amounts() == [1, 1, 0] and tied_keys(payment) == ["b", "c"]
 }
 
+test "installments and their ties go by the split's own step" {
+  var payout = splits.split(103, [who("a", 1), who("b", 1)], step: 5).payout()
+  payment = payout.pay(7)
+  expect payment.amounts() == [5, 0] and payment.held == 2 and tied_keys(payment) == ["a", "b"]
+}
+
 // The shares are 30, 60, 10 and 0.
 fn payout_with_limits() -> Payout {
   recipients = [who("a", 1, cap: 30), who("b", 1), who("c", 0, floor: 10), who("d", 0)]
