@@ -26,7 +26,7 @@
     of a share that won a leftover step, and also of one that didn't. The remainder is all that's over
     a whole step. A share that's pinned, or has no weight or no remainder, is never tied.
 11. After every payment, the running totals and what's held add up to the payments, and each running
-    total is whole steps and less than one step from its due.
+    total is a whole number of the split's own steps, and less than one step from its due.
 12. No payment takes anything back, or takes anyone past their share. Once the total is in, everyone
     has exactly their share.
 13. A payment first raises each running total to its due, rounded down to a whole step. The paid steps

@@ -351,12 +351,13 @@ For every split, and every key that's named to take its leftover:
   `HandoverProblem`.
 
 For every split that's paid out, and every run of payments:
-- After each payment, the running totals and what's held add up to the payments. Each running total is
-  whole steps, and less than one step from its due.
+- After each payment, the running totals and what's held add up to the payments. Each installment and
+  running total is a whole number of the split's own steps, and each running total is less than one
+  such step from its due.
 - No payment takes anything back, or takes anyone past their share. Once the total is in, everyone has
   exactly their share.
 - There's one installment for each recipient, in order. Its amount, running total, due and standing
-  follow the three rules under Installments, and its field `tied` is true exactly when it's tied.
+  follow the three rules under Installments, and `is_tied()` is true exactly when it's tied.
 - A payment is refused exactly when it's negative or more than is still to come. The `PaymentProblem`
   has the right case and numbers, and the payout is left as it was.
 - Reordering the recipients changes nobody's installment, tie or sentence.
@@ -368,10 +369,6 @@ Every call ends, and doesn't panic or overflow, given enough memory. That includ
 `PaymentProblem` or a `HandoverProblem`.
 
 ## Where the proofs stop
-- **That installments come in the split's own step is only tested.** The rules above on whole steps,
-  dues and ties are proved for whatever step the payout works in.
-- That an installment's `is_tied()` returns its field `tied` is only tested. A share's `is_tied()` is
-  proved.
 - The proofs are about the values, and the parts of a sentence that are named above. That a fraction
   is *printed* as the right number is only tested.
 - A `Fraction`, a `Division` or an `Installment` that you build yourself is checked at run time, and

@@ -124,7 +124,7 @@ internal spec fn Installment.is_for(
     and @amount == @running_total - who.had
     and @due.denominator == (if @share == 0 { 1 } else { progress.whole })
     and @due.scaled() == progress.paid * @share
-    and @tied == who.is_tied_among(all, progress)
+    and @is_tied() == who.is_tied_among(all, progress)
     and match @standing {
       :no_share => @share == 0
       :at_due => @share > 0 and who.raised * progress.whole == progress.paid * @share

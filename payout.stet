@@ -23,6 +23,8 @@ pub type Payout {
 } where step >= 1 and 0 <= received <= total
   // The running totals add up to what's paid, and each is whole steps and within a step of its due.
   claim pacing.are_on_pace(@accounts, progress_at(@received, @total, @step))
+  // Those are the split's own steps. The code uses `progress_at` too, so this doesn't go by it.
+  claim every account in @accounts { account.running_total % @step == 0 }
 
 pub Payout is Equal
 
@@ -88,6 +90,13 @@ pub fn Payout.pay(edit self, payment: Int) -> Payment fails PaymentProblem {
     result.installments.sum(each => each.running_total) + result.held == @received
   }
 
+  // Nobody is handed a part of a step.
+  claim if succeeds {
+    every each in result.installments {
+      each.amount % @step == 0 and each.running_total % @step == 0
+    }
+  }
+
   // Nothing is taken back, nobody drifts or passes their share, and in the end everyone has it.
   claim if succeeds {
     every at, each in result.installments {
@@ -147,6 +156,9 @@ internal spec fn Payout.progress(self) -> Progress { progress_at(@received, @tot
 
 fn progress_at(received: Int, total: Int, step: Int) -> Progress {
   require 0 <= received <= total, step >= 1
+
+  // The claims about dues and ties take their step from here.
+  claim result.step == step
 
   Progress { paid: received - received % step, whole: total - total % step, step }
 }

@@ -9,7 +9,7 @@ trap 'rm -rf "$work"' EXIT
 status=0
 
 slip() {
-  file=$1 edit=$2 function=$3
+  file=$1 edit=$2
   cp -R ./*.stet proofs "$work"
   sed "$edit" "$file" > "$work/$file"
   if cmp -s "$file" "$work/$file"; then
@@ -17,13 +17,12 @@ slip() {
     exit 1
   fi
 
-  (cd "$work" && stet check splits.stet > /dev/null 2>&1) || { echo "$edit doesn't compile"; exit 1; }
-  if (cd "$work" && stet prove splits.stet "$function" > /dev/null 2>&1); then
-    echo "$function is still proved after $edit"
+  if ! (cd "$work" && stet prove 2>&1) | grep -q 'this claim is false'; then
+    echo "no claim is found false after $edit"
     status=1
   fi
 }
 
-slip payout.stet 's/total % step, step }/total % step, step: 1 }/' Payout.pay
-slip pacing.stet 's/-> Bool { @tied }/-> Bool { not @tied }/' installments_for
+slip payout.stet 's/total % step, step }/total % step, step: 1 }/'
+slip pacing.stet 's/-> Bool { @tied }/-> Bool { not @tied }/'
 exit $status
