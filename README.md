@@ -206,10 +206,10 @@ Nobody returns more than they hold, and once all that was received is refunded, 
 
 import local/splits { Payout, Recipient, Split }
 
-type LedgerProblem = refund_out_of_range | leftover_not_in_hand
+pub type LedgerProblem = refund_out_of_range | leftover_not_in_hand
 
 // Each method returns how much goes to each recipient, or comes back from it.
-type Ledger {
+pub data Ledger {
   split: Split,
   payout: Payout,
   holdings: List<Int>,  // All that each was given, less all that it has returned.
@@ -219,17 +219,17 @@ type Ledger {
   refunds: Payout? = none,  // Refunds in a row share this.
 }
 
-fn Ledger.new(split: Split) -> Ledger {
+pub fn Ledger.new(split: Split) -> Ledger {
   Ledger { split, payout: split.payout(), holdings: List.filled(split.shares.size, 0) }
 }
 
-fn Ledger.pay(edit self, payment: Int) -> List<Int> {
+pub fn Ledger.pay(edit self, payment: Int) -> List<Int> {
   amounts = @payout.pay(payment).amounts()
   @give(amounts)
   amounts
 }
 
-fn Ledger.hand_leftover_to(edit self, key: Str) -> List<Int> {
+pub fn Ledger.hand_leftover_to(edit self, key: Str) -> List<Int> {
   handover = @split.hand_leftover_to(key)
   if @split.leftover > 0 {
     is_in_hand = @payout.received == @split.total and @refundable() > 0 and not @is_handed_over
@@ -242,14 +242,15 @@ fn Ledger.hand_leftover_to(edit self, key: Str) -> List<Int> {
   amounts
 }
 
-fn Ledger.refund(edit self, refund: Int) -> List<Int> {
+pub fn Ledger.refund(edit self, refund: Int) -> List<Int> {
   if refund < 0 or refund > @refundable() { fail LedgerProblem.refund_out_of_range }
 
-  var refunds = @refunds.take() else @split_of_holdings().payout()
+  step = if @is_handed_over { 1 } else { @split.step }
+  var refunds = @refunds.take() else splits.split(@holdings.sum(), @holders(), step).payout()
   owed = @waiting + refund
-  @waiting = owed % refunds.step
+  @waiting = owed % step
   amounts = refunds.pay(owed - @waiting).amounts()
-  for at, amount in amounts { @holdings[at] -= amount }
+  @holdings = List.filled_by(amounts.size, at => @holdings[at] - amounts[at])
   @refunded += refund
   @refunds = refunds
   amounts
@@ -258,18 +259,16 @@ fn Ledger.refund(edit self, refund: Int) -> List<Int> {
 fn Ledger.refundable(self) -> Int { @payout.received - @refunded }
 
 fn Ledger.give(edit self, amounts: [Int]) {
-  for at, amount in amounts { @holdings[at] += amount }
+  @holdings = List.filled_by(amounts.size, at => @holdings[at] + amounts[at])
   @refunds = none
 }
 
-// With no floors or caps, each share is exactly what its recipient holds.
-fn Ledger.split_of_holdings(self) -> Split {
-  holders = List.filled_by(@holdings.size, at => Recipient {
+// With no floors or caps, a split of what's held gives each of these exactly what it holds.
+pub fn Ledger.holders(self) -> List<Recipient> {
+  List.filled_by(@holdings.size, at => Recipient {
     key: @split.shares[at].recipient.key,
     weight: @holdings[at],
   })
-
-  splits.split(@holdings.sum(), holders, step: if @is_handed_over { 1 } else { @split.step })
 }
 
 fn main() {
@@ -362,9 +361,14 @@ For every split that's paid out, and every run of payments:
   has the right case and numbers, and the payout is left as it was.
 - Reordering the recipients changes nobody's installment, tie or sentence.
 
+For the `Ledger` under Refunds, through any mix of payments, handovers and refunds (demo/proved.stet):
+- Nobody returns more than they hold, and once all that was received is refunded, everyone holds 0.
+- A refund is refused exactly when it's negative, or more than was received and not yet refunded. A call
+  that's refused changes nothing, and a refund never changes the payout.
+
 Different keys never print as the same text. A key with no unsafe character and no `\u{` prints as it is.
 
-Every call ends, and doesn't panic or overflow, given enough memory. That includes `pay`,
+Every call of the package ends, and doesn't panic or overflow, given enough memory. That includes `pay`,
 `hand_leftover_to`, `explain()`, `derivations()`, and printing a `Fraction`, a `Problem`, a
 `PaymentProblem` or a `HandoverProblem`.
 
@@ -385,8 +389,9 @@ Every call ends, and doesn't panic or overflow, given enough memory. That includ
   A `PaymentProblem`'s message has only examples.
 - How a handover's sentence and a `HandoverProblem`'s message put their keys and numbers into words,
   which tests/handover_model.tests works out afresh.
-- The recipe for refunds. demo/refunds.tests keeps its own books through drawn runs of payments,
-  handovers and refunds, and test/readme.sh checks that the example above is the code that's tested.
+- Who returns how much of a refund, that only a piece smaller than a step waits, which handovers
+  `Ledger` refuses, and that it doesn't panic. demo/refunds.tests keeps its own books through drawn runs,
+  and test/readme.sh checks that the example under Refunds is the code that's proved and tested.
 - That a key's codes have the right digits, and that each sentence and refusal prints its key in that
   way (tests/keys.tests).
 - That reordering changes only the order of `explain()`'s lines (tests/order.tests).

@@ -2,10 +2,10 @@
 
 import splits { Payout, Recipient, Split }
 
-type LedgerProblem = refund_out_of_range | leftover_not_in_hand
+pub type LedgerProblem = refund_out_of_range | leftover_not_in_hand
 
 // Each method returns how much goes to each recipient, or comes back from it.
-type Ledger {
+pub data Ledger {
   split: Split,
   payout: Payout,
   holdings: List<Int>,  // All that each was given, less all that it has returned.
@@ -15,17 +15,17 @@ type Ledger {
   refunds: Payout? = none,  // Refunds in a row share this.
 }
 
-fn Ledger.new(split: Split) -> Ledger {
+pub fn Ledger.new(split: Split) -> Ledger {
   Ledger { split, payout: split.payout(), holdings: List.filled(split.shares.size, 0) }
 }
 
-fn Ledger.pay(edit self, payment: Int) -> List<Int> {
+pub fn Ledger.pay(edit self, payment: Int) -> List<Int> {
   amounts = @payout.pay(payment).amounts()
   @give(amounts)
   amounts
 }
 
-fn Ledger.hand_leftover_to(edit self, key: Str) -> List<Int> {
+pub fn Ledger.hand_leftover_to(edit self, key: Str) -> List<Int> {
   handover = @split.hand_leftover_to(key)
   if @split.leftover > 0 {
     is_in_hand = @payout.received == @split.total and @refundable() > 0 and not @is_handed_over
@@ -38,14 +38,15 @@ fn Ledger.hand_leftover_to(edit self, key: Str) -> List<Int> {
   amounts
 }
 
-fn Ledger.refund(edit self, refund: Int) -> List<Int> {
+pub fn Ledger.refund(edit self, refund: Int) -> List<Int> {
   if refund < 0 or refund > @refundable() { fail LedgerProblem.refund_out_of_range }
 
-  var refunds = @refunds.take() else @split_of_holdings().payout()
+  step = if @is_handed_over { 1 } else { @split.step }
+  var refunds = @refunds.take() else splits.split(@holdings.sum(), @holders(), step).payout()
   owed = @waiting + refund
-  @waiting = owed % refunds.step
+  @waiting = owed % step
   amounts = refunds.pay(owed - @waiting).amounts()
-  for at, amount in amounts { @holdings[at] -= amount }
+  @holdings = List.filled_by(amounts.size, at => @holdings[at] - amounts[at])
   @refunded += refund
   @refunds = refunds
   amounts
@@ -54,18 +55,16 @@ fn Ledger.refund(edit self, refund: Int) -> List<Int> {
 fn Ledger.refundable(self) -> Int { @payout.received - @refunded }
 
 fn Ledger.give(edit self, amounts: [Int]) {
-  for at, amount in amounts { @holdings[at] += amount }
+  @holdings = List.filled_by(amounts.size, at => @holdings[at] + amounts[at])
   @refunds = none
 }
 
-// With no floors or caps, each share is exactly what its recipient holds.
-fn Ledger.split_of_holdings(self) -> Split {
-  holders = List.filled_by(@holdings.size, at => Recipient {
+// With no floors or caps, a split of what's held gives each of these exactly what it holds.
+pub fn Ledger.holders(self) -> List<Recipient> {
+  List.filled_by(@holdings.size, at => Recipient {
     key: @split.shares[at].recipient.key,
     weight: @holdings[at],
   })
-
-  splits.split(@holdings.sum(), holders, step: if @is_handed_over { 1 } else { @split.step })
 }
 
 fn main() {
