@@ -1,9 +1,11 @@
-// Splits among a million recipients, pays them in installments and hands over a leftover, with
-// numbers of every size, and checks the answers with big integers, which can't overflow.
+// Splits among a million recipients, pays them in installments, hands over a leftover and takes
+// refunds, with numbers of every size, and checks the answers with big integers, which can't
+// overflow.
 
 import big { Integer }
 import random
 import splits { Division, Recipient, Split }
+import ../demo/refunds { Ledger }
 
 const count = 1_000_000
 
@@ -26,6 +28,8 @@ fn main() {
   run_all_tied()
   pay_equals()
   hand_to_the_last()
+  refund_everything()
+  print_codes()
 }
 
 // Long keys that start alike and aren't in order, which makes ties slow to settle.
@@ -141,6 +145,29 @@ fn hand_to_the_last() {
   check(handover.amounts.sum() == split.total, "the amounts add up")
   check(handover.amounts[last] == split.shares[last].amount + 807, "the last gets the leftover")
   check(handover.amounts[..last] == split.amounts()[..last], "the others get their shares")
+}
+
+// Both refunds start afresh, and the second is in steps of 1.
+fn refund_everything() {
+  recipients = List.filled_by(count, at => Recipient { key: key_for(at), weight: 1 + at % 7 })
+  total = Int.max_value()
+  var ledger = Ledger(splits.split(total, recipients, step: 1000))
+  _ = ledger.pay(total)
+  start = Clock.monotonic()
+  first = ledger.refund(total / 3)
+  Console.print("refunds: the first took {(Clock.monotonic() - start).ms()} ms")
+
+  check(ledger.holdings.all(holding => holding >= 0), "nobody returns more than they hold")
+  _ = ledger.hand_leftover_to(key_for(0))
+  check(first.sum() + ledger.refund(total - total / 3).sum() == total, "the refunds add up")
+  check(ledger.holdings.all(holding => holding == 0), "everyone ends with nothing")
+}
+
+// If telling whether a backslash starts a code took a search, this would take quadratic time.
+fn print_codes() {
+  split = splits.split(1, [Recipient { key: "\\u\{\n\\".repeat(count), weight: 1 }])
+  name = `\u{5c}u{\u{a}\`.repeat(count)
+  check(split.derivations()[0].starts_with("{name} gets 1: "), "a long key is written in codes")
 }
 
 // Whether the running total is less than a step from its due.
