@@ -68,7 +68,8 @@ pub fn printable(key: Str) -> Text {
     if c.is_unsafe_to_print() or rest.starts_with(code_start) {
       text.add(code_for(c))
     } else {
-      text.add(rest[..size])
+      proof character_is_its_bytes(rest, c, size)
+      text.push_char(c)
     }
 
     rest = rest[size..]

@@ -30,6 +30,11 @@ proof fn plain_key_is_its_spelling(key: Str) {
   }
 }
 
+proof fn character_is_its_bytes(key: Str, first: Char, size: Int) {
+  require key.decode_char(0) == (first, size)
+  claim "{first}" == key[..size]
+}
+
 proof fn only_codes_look_like_codes(key: Str) {
   claim spelling(key).starts_with(code_start) == needs_code_first(key)
 }
@@ -37,11 +42,6 @@ proof fn only_codes_look_like_codes(key: Str) {
 proof fn only_one_code_fits(a: Char, b: Char, after_a: [u8], after_b: [u8]) {
   require code_for(a).bytes + after_a == code_for(b).bytes + after_b
   claim a == b and after_a == after_b
-}
-
-proof fn only_one_start_fits(a: Str, b: Str, first: Char, size_a: Int, size_b: Int) {
-  require a.decode_char(0) == (first, size_a), b.decode_char(0) == (first, size_b)
-  claim a[..size_a] == b[..size_b]
 }
 
 pub proof fn only_one_key_fits(a: Str, b: Str) {
@@ -54,7 +54,8 @@ pub proof fn only_one_key_fits(a: Str, b: Str) {
     only_codes_look_like_codes(b)
     if needs_code_first(a) {
       only_one_code_fits(first_a, first_b, spelling(a[size_a..]), spelling(b[size_b..]))
-      only_one_start_fits(a, b, first_a, size_a, size_b)
+      character_is_its_bytes(a, first_a, size_a)
+      character_is_its_bytes(b, first_b, size_b)
     } else {
       prove a[0] == b[0] and size_a == size_b
     }
