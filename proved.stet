@@ -235,7 +235,6 @@ pub proof fn holdings_split_into_themselves(total: Int, holders: [Recipient], st
     every at, who in holders { split.shares[at].amount == who.weight }
   }
 
-  refuses_only_the_impossible(total, holders, step, holders.map(who => who.weight))
   if splits.split(total, holders, step) returns split { shares_are_the_weights(split) }
 }
 

@@ -61,9 +61,10 @@ pub fn pay(edit ledger: Ledger, payment: Int) -> List<Int> {
   spec before = ledger
   amounts = ledger.pay(payment)
   prove are_added(amounts, before.holdings, ledger.holdings)
+
+  // The holdings grow by as much as the running totals do.
   spec earlier = before.payout.accounts.map(account => account.running_total)
   spec later = ledger.payout.accounts.map(account => account.running_total)
-  prove are_added(amounts, earlier, later)
   proof sums_add(amounts, earlier, later)
   proof sums_add(amounts, before.holdings, ledger.holdings)
   prove earlier.sum() == before.payout.received - before.payout.received % ledger.split.step
@@ -112,24 +113,14 @@ pub fn refund(edit ledger: Ledger, amount: Int) -> List<Int> {
   spec holders = ledger.holders()
   proof sum_is_whole_steps(ledger.holdings, step)
   proof laws.holdings_split_into_themselves(ledger.holdings.sum(), holders, step)
-  prove if amount >= 0 and amount <= ledger.payout.received - ledger.refunded {
-    owed - owed % step <= ledger.holdings.sum()
-  } by {
-    whole_steps_fit(owed, ledger.holdings.sum(), step)
-  }
 
   amounts = ledger.refund(amount)
   prove are_added(amounts, ledger.holdings, before.holdings)
-  prove ledger.refunds is not none
+
+  // The refunds' payout has still to pay just what's held, and it never passes anyone's share.
   spec row = ledger.refunds else never
   prove row.step == step and row.accounts.size == ledger.holdings.size
   prove row.total - row.received == before.holdings.sum() - (owed - owed % step)
-  prove row.received % step == 0
-  prove if before.refunds is none {
-    every at, account in row.accounts {
-      account.share == before.holdings[at] and account.running_total == amounts[at]
-    }
-  }
 
   prove every at, account in row.accounts {
     account.share - account.running_total == ledger.holdings[at]
@@ -137,17 +128,14 @@ pub fn refund(edit ledger: Ledger, amount: Int) -> List<Int> {
 
   proof rest_adds_up(row, ledger.holdings)
   prove ledger.holdings.sum() == before.holdings.sum() - (owed - owed % step)
+
+  // After a full refund less than a step is held, in whole steps, which is nothing.
   prove if ledger.refunded == ledger.payout.received { ledger.holdings.sum() < step }
   prove every holding in ledger.holdings {
     0 <= holding <= ledger.holdings.sum() and holding % step == 0
   }
 
   amounts
-}
-
-proof fn whole_steps_fit(owed: Int, held: Int, step: Int) {
-  require step >= 1, held % step == 0, held >= 0
-  claim if 0 <= owed < held + step { owed - owed % step <= held }
 }
 
 proof fn rest_adds_up(row: Payout, holdings: [Int]) {
@@ -158,12 +146,6 @@ proof fn rest_adds_up(row: Payout, holdings: [Int]) {
 
   claim holdings.sum() == row.total - row.total % row.step - row.received
   claim every holding in holdings { holding >= 0 and holding % row.step == 0 }
-
-  sums_add(
-    holdings,
-    row.accounts.map(account => account.running_total),
-    row.accounts.map(account => account.share),
-  )
 }
 
 // Whether `more` is `less` with the amounts added, and none of those is negative.

@@ -18,7 +18,6 @@ proof fn shares_are_the_weights(split: Split) {
     splits.fair_value(who, even, step) == who.weight and who.weight <= who.highest(step)
   }
 
-  prove split.total <= request.room(holders, step)
   sum_same(
     split.shares,
     share => share.exact.scaled(),
@@ -39,6 +38,4 @@ proof fn whole_steps_round_to_themselves(exact: Fraction, value: Int, amount: In
   require exact.rounds_to(amount, step), exact.scaled() == value * exact.denominator
   require value % step == 0
   claim amount == value
-
-  prove amount - step < value < amount + step
 }

@@ -50,17 +50,15 @@ pub proof fn only_one_key_fits(a: Str, b: Str) {
   decreases a.size
 
   if a.decode_char(0) is some((first_a, size_a)) and b.decode_char(0) is some((first_b, size_b)) {
+    // So both begin with a code, or neither does.
     only_codes_look_like_codes(a)
     only_codes_look_like_codes(b)
     if needs_code_first(a) {
       only_one_code_fits(first_a, first_b, spelling(a[size_a..]), spelling(b[size_b..]))
       character_is_its_bytes(a, first_a, size_a)
       character_is_its_bytes(b, first_b, size_b)
-    } else {
-      prove a[0] == b[0] and size_a == size_b
     }
 
-    prove a[..size_a] == b[..size_b]
     only_one_key_fits(a[size_a..], b[size_b..])
   }
 }
