@@ -87,7 +87,7 @@ of 11 on the first two, the shares are 20, 20, 50 and 10. The limits as given wo
 The total, weights and limits may be any Ints from 0 up, and keys have to differ. Time depends on
 the keys and the limits. On one 4-core machine, built by `stet build`, `split` took 1 to 4 s for
 a million recipients with keys of 25 bytes. Splitting and explaining for a million tied recipients with
-short keys took about 1 s. test/large.stet prints those times, and peaked at about 650 MB.
+short keys took about 1 s. test/large.stet prints those times, and peaked at about 750 MB.
 
 A key may be any text. Where it's printed, a control character, a line separator or a mark that
 changes the text's direction is written as its code, such as `\u{a}`, so a key can't add or hide a
@@ -306,7 +306,8 @@ then refunded, the payout takes only 2 more, and shares them out as if there had
 
 `Ledger` hands a leftover over just once, after the whole total is in, and not if all of it has been
 refunded. Otherwise someone would hold money that isn't there. To resume a `Ledger` later, make its
-payments, handovers and refunds again in order.
+payments, handovers and refunds again in order. A refund that starts afresh makes a new split, and took
+about 2 s for a million recipients.
 
 ## What's proved
 For every input to `split`:
@@ -366,7 +367,8 @@ For the `Ledger` under Refunds, through any mix of payments, handovers and refun
 - A refund is refused exactly when it's negative, or more than was received and not yet refunded. A call
   that's refused changes nothing, and a refund never changes the payout.
 
-Different keys never print as the same text. A key with no unsafe character and no `\u{` prints as it is.
+Different keys never print as the same text, and one with no unsafe character and no `\u{` prints as it
+is. That every sentence and refusal prints its key in that way is only tested.
 
 Every call of the package ends, and doesn't panic or overflow, given enough memory. That includes `pay`,
 `hand_leftover_to`, `explain()`, `derivations()`, and printing a `Fraction`, a `Problem`, a
@@ -392,13 +394,12 @@ Every call of the package ends, and doesn't panic or overflow, given enough memo
 - Who returns how much of a refund, that only a piece smaller than a step waits, which handovers
   `Ledger` refuses, and that it doesn't panic. demo/refunds.tests keeps its own books through drawn runs,
   and test/readme.sh checks that the example under Refunds is the code that's proved and tested.
-- That a key's codes have the right digits, and that each sentence and refusal prints its key in that
-  way (tests/keys.tests).
+- That a key's unsafe characters are printed as the right codes, wherever it's printed (tests/keys.tests).
 - That reordering changes only the order of `explain()`'s lines (tests/order.tests).
 - That there are under 100 rounds, on four samples of a million recipients, one of which is made to
   need many (test/large.stet). That script also splits and explains for a million who are all tied,
-  pays each of those splits out, and hands a leftover to the last of a million. No test limits time or
-  memory.
+  pays each of those splits out, hands a leftover to the last of a million, and refunds a million. No
+  test limits time or memory.
 
 Amounts, exact values, ties and refusals are also compared with a slow model, in tests/model.tests,
 and installments with another, in tests/payout_model.tests.

@@ -1,4 +1,7 @@
 # Reviews
+The owner has settled all eleven questions below. Questions 3, 9 and 10 led to README.md's recipe for
+refunds, and 11 to printing different keys differently. The rest stay as the package works. Both slips
+now fail a proof (slow/slips.sh).
 
 ## 2027-01-07, at 0aa8f38
 **No bug found.**
