@@ -60,6 +60,13 @@ pub fn printable(key: Str) -> Text {
     return key
   }
 
+  with_codes(key)
+}
+
+// If this loop is in `printable`, a caller's `claim never panics` isn't proved (slow/caller.sh).
+fn with_codes(key: Str) -> Text {
+  claim result == spelling(key)
+
   var text = "", rest = key
   while rest.decode_char(0) is some((c, size)) {
     invariant text + spelling(rest) == spelling(key)
