@@ -43,6 +43,20 @@ test "limits that aren't multiples of the step still hold" {
   expect split(100, [who("ann", 1, cap: 49), who("bo", 1)], step: 10).amounts() == [40, 60]
 }
 
+test "exact values come from the limits as they're moved to whole steps" {
+  recipients = [who("a", 11, floor: 11), who("b", 11, floor: 11), who("c", 69), who("d", 9)]
+  coins = split(100, recipients, step: 10)
+  expect coins.amounts() == [20, 20, 50, 10]
+  expect coins.shares.map(share => "{share.exact}") == ["20", "20", "53 1/13", "6 12/13"]
+}
+
+test "exact values that print alike needn't be equal" {
+  half = split(1, [who("a", 1), who("b", 1)]).shares[0].exact
+  two_quarters = split(1, [who("a", 2), who("b", 2)]).shares[0].exact
+  expect "{half}" == "1/2" and "{two_quarters}" == "1/2"
+  expect half != two_quarters
+}
+
 test "a recipient with no weight gets its floor and no leftover step" {
   shared_out = split(10, [who("a", 0), who("b", 0, floor: 3), who("c", 1), who("d", 1)])
   expect shared_out.amounts() == [0, 3, 4, 3]

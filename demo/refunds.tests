@@ -60,6 +60,17 @@ test "refunds in a row share one payout" {
   expect ledger.refund(3) == [1, 1, 1]
 }
 
+test "even a payment of 0 makes the next refund start afresh" {
+  var ledger = Ledger(splits.split(6, [who("a", 1), who("b", 1), who("c", 4)]))
+  expect ledger.pay(6) == [1, 1, 4]
+  expect ledger.refund(2) == [0, 0, 2]
+
+  var interrupted = copy ledger
+  expect ledger.refund(1) == [1, 0, 0]
+  expect interrupted.pay(0) == [0, 0, 0]
+  expect interrupted.refund(1) == [0, 0, 1]
+}
+
 test "a refund that's negative or too large is refused, and changes nothing" {
   var ledger = with_a_house()
   _ = ledger.pay(22)
@@ -83,6 +94,19 @@ test "a leftover can't be handed over before it's in, a second time or after a f
   expect ledger.hand_leftover_to("house") == [0, 0, 3]
   expect ledger.hand_leftover_to("a") fails :leftover_not_in_hand
   expect ledger.refund(2) == [0, 0, 3]
+}
+
+test "a cap refuses a handover, and a piece that waits comes back once someone else takes it" {
+  var ledger = Ledger(splits.split(103, [who("a", 1), who("b", 1, cap: 52)], step: 5))
+  expect ledger.pay(103) == [50, 50]
+  before = ledger
+  expect ledger.hand_leftover_to("b") fails splits.HandoverProblem.above_cap("b", 53, 52)
+  expect ledger == before
+
+  expect ledger.refund(7) == [5, 0] and ledger.waiting == 2
+  expect ledger.hand_leftover_to("a") == [3, 0]
+  expect ledger.refund(1) == [1, 2] and ledger.waiting == 0
+  expect ledger.refund(95) == [47, 48] and ledger.holdings == [0, 0]
 }
 
 test "handing over a leftover of 0 keeps the split's step" {

@@ -83,6 +83,12 @@ test "a cap that has room for the total isn't blamed for the leftover" {
       """
 }
 
+test "a cap that's whole steps isn't said to be lowered" {
+  split = splits.split(103, [Recipient { key: "a", weight: 1, cap: 100 }], step: 5)
+  expect split.amounts() == [100]
+  expect split.explain().lines()[1] == "The caps have no room for the last 3."
+}
+
 test "the caps are said to have no room only if they have none, or are said to be lowered" (
   seed: u64,
 ) {

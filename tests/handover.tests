@@ -94,6 +94,12 @@ test "a recipient at its cap can be named if there's no leftover" {
   expect split.hand_leftover_to("b").amounts == [50, 50]
 }
 
+test "the leftover can move a step to the recipient who then takes it" {
+  split = splits.split(29, [who("a", 7), who("b", 3)], step: 10)
+  expect split.amounts() == [20, 0] and split.leftover == 9
+  expect split.hand_leftover_to("a").amounts == [29, 0]
+}
+
 test "a recipient that won a leftover step gets the leftover as well" {
   split = splits.split(9, [who("a", 1), who("b", 1), who("c", 1)], step: 5)
   expect split.hand_leftover_to("a").amounts == [9, 0, 0]

@@ -27,6 +27,17 @@ test "everyone is tied in an equal split that doesn't come out even" {
     """
 }
 
+test "the earlier key is the first in byte order, for shares and for installments" {
+  recipients = [who("9", 1), who("a", 1), who("10", 1), who("B", 1)]
+  expect splits.split(1, recipients).amounts() == [0, 0, 1, 0]
+  expect splits.split(3, recipients).amounts() == [1, 0, 1, 1]
+
+  var payout = splits.split(4, recipients).payout()
+  for key in ["10", "9", "B", "a"] {
+    expect payout.pay(1).amounts() == recipients.map(each => Int(each.key == key))
+  }
+}
+
 test "a larger or a smaller remainder isn't part of the tie" {
   seats = splits.split(2, [who("a", 1), who("b", 2), who("c", 2), who("d", 3)])
   expect seats.amounts() == [0, 1, 0, 1] and tied_keys(seats) == ["b", "c"]
