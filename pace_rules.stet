@@ -4,17 +4,17 @@ part of pacing
 
 // Whether this is the same payout at the same point, or at a later one.
 pub spec fn Progress.follows(self, earlier: Progress) -> Bool {
-  @whole == earlier.whole and @step == earlier.step and @paid >= earlier.paid
+  @sum_of_shares == earlier.sum_of_shares and @step == earlier.step and @paid >= earlier.paid
 }
 
 // A share's due, rounded down to a whole step.
 pub spec fn Progress.owed_for(self, share: Int) -> Int {
   claim result % @step == 0 and 0 <= result <= max(share, 0)
-  claim if share >= 0 and @whole > 0 {
-    result * @whole <= @paid * share < (result + @step) * @whole
+  claim if share >= 0 and @sum_of_shares > 0 {
+    result * @sum_of_shares <= @paid * share < (result + @step) * @sum_of_shares
   }
 
-  if share <= 0 or @whole == 0 { 0 } else { @paid * share / @whole / @step * @step }
+  if share <= 0 or @sum_of_shares == 0 { 0 } else { @paid * share / @sum_of_shares / @step * @step }
 }
 
 // Whether the running total is whole steps, and less than one step from its due.
@@ -23,7 +23,9 @@ pub spec fn Progress.is_near_due(self, running_total: Int, share: Int) -> Bool {
     and if share == 0 {
       running_total == 0
     } else {
-      (running_total - @step) * @whole < @paid * share < (running_total + @step) * @whole
+      (running_total - @step) * @sum_of_shares
+        < @paid * share
+        < (running_total + @step) * @sum_of_shares
     }
 }
 
@@ -33,7 +35,7 @@ pub spec fn are_on_pace(accounts: [Account], now: Progress) -> Bool {
   accounts.all_distinct(account => account.key)
     and (every account in accounts { account.share % now.step == 0 })
     and (every account in accounts { now.is_near_due(account.running_total, account.share) })
-    and accounts.sum(account => account.share) == now.whole
+    and accounts.sum(account => account.share) == now.sum_of_shares
     and accounts.sum(account => account.running_total) == now.paid
     and every later: Progress {
       if later.follows(now) { needed_by(accounts, later) <= later.paid }
@@ -64,7 +66,7 @@ pub spec fn spare_steps_of(all: [Position], progress: Progress) -> Int {
 
 // Whether it's still below its due, once it's been raised.
 pub spec fn Position.is_short(self, progress: Progress) -> Bool {
-  @raised * progress.whole < progress.paid * @share
+  @raised * progress.sum_of_shares < progress.paid * @share
 }
 
 // Whether the two next steps are due at the same point. The sum of the shares cancels out.
@@ -108,7 +110,8 @@ pub spec fn Position.is_tied_among(self, all: [Position], progress: Progress) ->
 }
 
 pub spec fn Position.has_next_step_at(self, due_at: Fraction, progress: Progress) -> Bool {
-  due_at.denominator == @share and due_at.scaled() == progress.whole * (@raised + progress.step)
+  due_at.denominator == @share
+    and due_at.scaled() == progress.sum_of_shares * (@raised + progress.step)
 }
 
 // Whether every part of the installment is what the rules give this position.
@@ -122,13 +125,13 @@ internal spec fn Installment.is_for(
     and @share == who.share
     and @running_total == who.total_among(all, progress)
     and @amount == @running_total - who.had
-    and @due.denominator == (if @share == 0 { 1 } else { progress.whole })
+    and @due.denominator == (if @share == 0 { 1 } else { progress.sum_of_shares })
     and @due.scaled() == progress.paid * @share
     and @is_tied() == who.is_tied_among(all, progress)
     and match @standing {
       :no_share => @share == 0
-      :at_due => @share > 0 and who.raised * progress.whole == progress.paid * @share
-      :already_ahead => @share > 0 and who.had * progress.whole > progress.paid * @share
+      :at_due => @share > 0 and who.raised * progress.sum_of_shares == progress.paid * @share
+      :already_ahead => @share > 0 and who.had * progress.sum_of_shares > progress.paid * @share
       :paid_early(due_at) =>
         who.wins_among(all, progress) and who.has_next_step_at(due_at, progress)
       :waiting(due_at) => who.waits_among(all, progress) and who.has_next_step_at(due_at, progress)

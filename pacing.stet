@@ -4,9 +4,9 @@ part pace_rules, proofs/pacing
 
 import ./fraction { Fraction, portion }
 
-// How much has been paid of the `whole`, which is the sum of the shares. Both are whole steps.
-pub data Progress { paid: Int, whole: Int, step: Int }
-  where 0 <= paid <= whole and step >= 1 and paid % step == 0 and whole % step == 0
+// How much has been paid of the sum of the shares. Both are whole steps.
+pub data Progress { paid: Int, sum_of_shares: Int, step: Int }
+  where 0 <= paid <= sum_of_shares and step >= 1 and paid % step == 0 and sum_of_shares % step == 0
 
 // A recipient's share, and how much of it the payments so far have given it.
 pub data Account { key: Text, share: Int, running_total: Int } where 0 <= running_total <= share
@@ -103,21 +103,21 @@ fn find_cut(positions: [Position], progress: Progress) -> Cut? {
 }
 
 fn Account.position(self, progress: Progress) -> Position {
-  proved require @share <= progress.whole
+  proved require @share <= progress.sum_of_shares
   claim result == position_of(self, progress)
 
-  due = progress.due_for(@share).whole
-  raised = max(@running_total, due - due % progress.step)
+  due = progress.due_for(@share)
+  raised = max(@running_total, due.whole - due.whole % progress.step)
   Position { key: @key, share: @share, had: @running_total, raised }
 }
 
 fn Progress.due_for(self, share: Int) -> Fraction {
-  require 0 <= share <= @whole
-  claim result.denominator == (if share == 0 { 1 } else { @whole })
+  require 0 <= share <= @sum_of_shares
+  claim result.denominator == (if share == 0 { 1 } else { @sum_of_shares })
     and result.scaled() == @paid * share
 
   if share == 0 { return Fraction { whole: 0, numerator: 0, denominator: 1 } }
-  portion(@paid, share, @whole)
+  portion(@paid, share, @sum_of_shares)
 }
 
 fn Position.installment(self, progress: Progress, cut: Cut?) -> Installment {
@@ -145,7 +145,7 @@ fn Position.standing(self, progress: Progress, cut: Cut?) -> Standing {
   if @lead(progress) == 0 { return :at_due }
   if @lead(progress) > 0 { return :already_ahead }
 
-  due_at = portion(progress.whole, @raised + progress.step, @share)
+  due_at = portion(progress.sum_of_shares, @raised + progress.step, @share)
   if @makes(cut, progress.step) { :paid_early(due_at) } else { :waiting(due_at) }
 }
 
@@ -161,7 +161,7 @@ fn Position.is_below_due(self, progress: Progress) -> Bool { @lead(progress) < 0
 
 // How far the raised total is above its due, times the sum of the shares.
 fn Position.lead(self, progress: Progress) -> i128 {
-  i128(@raised) * progress.whole - i128(progress.paid) * @share
+  i128(@raised) * progress.sum_of_shares - i128(progress.paid) * @share
 }
 
 // Whether this one's next step falls due sooner, or at the same point and it has the earlier key.

@@ -78,7 +78,7 @@ pub fn Payout.pay(edit self, payment: Int) -> Payment fails PaymentProblem {
       and @step == old @step
       and @received == old @received + payment
       and result.paid == @progress().paid
-      and result.sum_of_shares == @progress().whole
+      and result.sum_of_shares == @progress().sum_of_shares
       and result.held == @received % @step
       and result.to_come == still_to_come - payment
       and pacing.are_installments_for(result.installments, old @accounts, @progress())
@@ -133,7 +133,7 @@ pub fn Payout.pay(edit self, payment: Int) -> Payment fails PaymentProblem {
   proof pacing.stays_on_pace(@accounts, before, earlier, progress)
   Payment {
     paid: progress.paid,
-    sum_of_shares: progress.whole,
+    sum_of_shares: progress.sum_of_shares,
     held: received % @step,
     to_come: @total - received,
     installments,
@@ -160,7 +160,7 @@ fn progress_at(received: Int, total: Int, step: Int) -> Progress {
   // The claims about dues and ties take their step from here.
   claim result.step == step
 
-  Progress { paid: received - received % step, whole: total - total % step, step }
+  Progress { paid: received - received % step, sum_of_shares: total - total % step, step }
 }
 
 // What each recipient gets now, in the order that they were given.

@@ -4,7 +4,7 @@
 part of pacing
 
 spec fn Position.is_sound(self, progress: Progress) -> Bool {
-  0 <= @had <= @raised <= @share <= progress.whole
+  0 <= @had <= @raised <= @share <= progress.sum_of_shares
     and @share % progress.step == 0
     and @raised == max(@had, progress.owed_for(@share))
     and progress.is_near_due(@raised, @share)
@@ -14,24 +14,24 @@ spec fn Position.is_sound(self, progress: Progress) -> Bool {
 pub spec fn are_raised(all: [Position], progress: Progress) -> Bool {
   all.all_distinct(position => position.key)
     and (every position in all { position.is_sound(progress) })
-    and all.sum(position => position.share) == progress.whole
+    and all.sum(position => position.share) == progress.sum_of_shares
     and all.sum(position => position.raised) <= progress.paid
 }
 
 proof fn raising_is_sound(account: Account, earlier: Progress, now: Progress) {
   require now.follows(earlier), earlier.is_near_due(account.running_total, account.share)
-  require account.share % now.step == 0, account.share <= now.whole
+  require account.share % now.step == 0, account.share <= now.sum_of_shares
   claim position_of(account, now).is_sound(now)
 
   scaling_keeps_order(earlier.paid, now.paid, account.share)
-  scaling_keeps_order(now.owed_for(account.share), account.running_total, now.whole)
+  scaling_keeps_order(now.owed_for(account.share), account.running_total, now.sum_of_shares)
 }
 
 pub proof fn raising_is_covered(accounts: [Account], earlier: Progress, now: Progress) {
   require are_on_pace(accounts, earlier), now.follows(earlier)
   claim are_raised(positions_of(accounts, now), now)
 
-  prove every account in accounts { 0 <= account.share <= now.whole }
+  prove every account in accounts { 0 <= account.share <= now.sum_of_shares }
   prove every account in accounts { position_of(account, now).is_sound(now) } by {
     raising_is_sound(account, earlier, now)
   }
@@ -48,8 +48,8 @@ proof fn next_step_fits(position: Position, progress: Progress) {
     progress.is_near_due(position.raised + progress.step, position.share)
   }
 
-  scaling_keeps_order(progress.paid, progress.whole, position.share)
-  scaling_keeps_order(position.raised, position.share, progress.whole)
+  scaling_keeps_order(progress.paid, progress.sum_of_shares, position.share)
+  scaling_keeps_order(position.raised, position.share, progress.sum_of_shares)
 }
 
 // Each who's below its due lacks less than a step, and the others lack nothing.
@@ -61,7 +61,7 @@ proof fn shortfalls_add_up(all: [Position], progress: Progress) {
   claim raised >= 0 and raised % progress.step == 0
   claim progress.paid * all.sum(position => position.share)
     <= (raised + all.count(position => position.is_short(progress)) * progress.step)
-      * progress.whole
+      * progress.sum_of_shares
 
   if all.size > 0 { shortfalls_add_up(all[..all.size - 1], progress) }
 }
@@ -253,22 +253,37 @@ spec fn Position.needs_by(self, all: [Position], now: Progress, later: Progress)
 
 // If a step that's paid early isn't yet owed at some later point, then nor is any that waits.
 proof fn later_step_isnt_owed(winner: Position, loser: Position, later: Progress) {
-  require winner.share > 0, loser.share > 0, later.whole > 0, winner.outranks(loser, later.step)
+  require winner.share > 0,
+    loser.share > 0,
+    later.sum_of_shares > 0,
+    winner.outranks(loser, later.step)
   require winner.raised % later.step == 0, loser.raised % later.step == 0
   require later.owed_for(winner.share) < winner.raised + later.step
   claim later.owed_for(loser.share) <= loser.raised
 
   step = later.step
   prove later.owed_for(winner.share) <= winner.raised
-  scaling_keeps_order(later.owed_for(winner.share) + step, winner.raised + step, later.whole)
-  scaling_keeps_order(later.paid * winner.share, (winner.raised + step) * later.whole, loser.share)
+  scaling_keeps_order(
+    later.owed_for(winner.share) + step,
+    winner.raised + step,
+    later.sum_of_shares,
+  )
+  scaling_keeps_order(
+    later.paid * winner.share,
+    (winner.raised + step) * later.sum_of_shares,
+    loser.share,
+  )
   scaling_keeps_order(
     (winner.raised + step) * loser.share,
     (loser.raised + step) * winner.share,
-    later.whole,
+    later.sum_of_shares,
   )
-  scaling_keeps_order(later.paid * loser.share, (loser.raised + step) * later.whole, winner.share)
-  scaling_keeps_order(later.owed_for(loser.share), loser.raised + step, later.whole)
+  scaling_keeps_order(
+    later.paid * loser.share,
+    (loser.raised + step) * later.sum_of_shares,
+    winner.share,
+  )
+  scaling_keeps_order(later.owed_for(loser.share), loser.raised + step, later.sum_of_shares)
 }
 
 // Then nobody needs more than their own part of what's paid in between.
@@ -282,8 +297,8 @@ proof fn needs_only_its_part(
   require every position in all { position.is_sound(now) }
   require who.is_sound(now), winner.is_sound(now), later.follows(now), winner.wins_among(all, now)
   require later.owed_for(winner.share) < winner.raised + now.step
-  claim now.whole * who.needs_by(all, now, later)
-    <= now.whole * who.total_among(all, now) + (later.paid - now.paid) * who.share
+  claim now.sum_of_shares * who.needs_by(all, now, later)
+    <= now.sum_of_shares * who.total_among(all, now) + (later.paid - now.paid) * who.share
 
   scaling_keeps_order(now.paid, later.paid, who.share)
   if who.waits_among(all, now) {
@@ -317,8 +332,8 @@ proof fn paying_early_leaves_enough(all: [Position], now: Progress, later: Progr
     who => who.wins_among(all, now) and later.owed_for(who.share) < who.raised + now.step
   ) is some(winner) {
     prove every who in all {
-      now.whole * who.needs_by(all, now, later)
-        <= now.whole * who.total_among(all, now) + (later.paid - now.paid) * who.share
+      now.sum_of_shares * who.needs_by(all, now, later)
+        <= now.sum_of_shares * who.total_among(all, now) + (later.paid - now.paid) * who.share
     } by {
       needs_only_its_part(who, winner, all, now, later)
     }
@@ -327,10 +342,14 @@ proof fn paying_early_leaves_enough(all: [Position], now: Progress, later: Progr
       all,
       who => who.needs_by(all, now, later),
       who => who.total_among(all, now),
-      now.whole,
+      now.sum_of_shares,
       later.paid - now.paid,
     )
-    scaling_keeps_order(all.sum(who => who.needs_by(all, now, later)), later.paid, now.whole)
+    scaling_keeps_order(
+      all.sum(who => who.needs_by(all, now, later)),
+      later.paid,
+      now.sum_of_shares,
+    )
   } else {
     prove every who in all {
       who.needs_by(all, now, later) <= max(who.had, later.owed_for(who.share))
@@ -376,7 +395,7 @@ pub proof fn stays_on_pace(after: [Account], before: [Account], earlier: Progres
     next_step_fits(all[at], now)
   }
 
-  prove after.sum(account => account.share) == now.whole
+  prove after.sum(account => account.share) == now.sum_of_shares
   sums_match(after, all, account => account.running_total, who => who.total_among(all, now))
   prove every later: Progress {
     if later.follows(now) { needed_by(after, later) <= later.paid }
@@ -397,9 +416,9 @@ pub proof fn stays_on_pace(after: [Account], before: [Account], earlier: Progres
 
 proof fn dues_add_up(accounts: [Account], progress: Progress) {
   require every account in accounts { account.running_total == 0 }
-  claim needed_by(accounts, progress) * progress.whole
+  claim needed_by(accounts, progress) * progress.sum_of_shares
     <= progress.paid * accounts.sum(account => account.share)
-  claim if progress.whole == 0 { needed_by(accounts, progress) == 0 }
+  claim if progress.sum_of_shares == 0 { needed_by(accounts, progress) == 0 }
 
   if accounts.size > 0 { dues_add_up(accounts[..accounts.size - 1], progress) }
 }
@@ -410,7 +429,7 @@ pub proof fn starts_on_pace(accounts: [Account], start: Progress) {
     account.running_total == 0 and account.share % start.step == 0
   }
 
-  require accounts.sum(account => account.share) == start.whole
+  require accounts.sum(account => account.share) == start.sum_of_shares
   claim are_on_pace(accounts, start)
 
   prove every later: Progress {

@@ -62,7 +62,7 @@ proof fn only_one_installment_fits(
 
   prove who.is_tied_among(a, now) == who.is_tied_among(b, now)
   only_one_fraction_fits(x.due, y.due)
-  scaling_keeps_order(who.had, who.raised, now.whole)
+  scaling_keeps_order(who.had, who.raised, now.sum_of_shares)
   if x.standing is :paid_early(first) | :waiting(first)
       and y.standing is :paid_early(second) | :waiting(second) {
     only_one_fraction_fits(first, second)

@@ -172,9 +172,10 @@ fn print_codes() {
 
 // Whether the running total is less than a step from its due.
 fn keeps_pace(installment: splits.Installment, payment: splits.Payment, split: Split) -> Bool {
-  whole = Integer.from_int(split.total - split.leftover)
+  sum_of_shares = Integer.from_int(split.total - split.leftover)
   due = Integer.from_int(split.total - payment.to_come - payment.held).mul_int(installment.share)
-  whole.mul_int(installment.running_total).sub(due).abs().compare(whole.mul_int(split.step)) < 0
+  distance = sum_of_shares.mul_int(installment.running_total).sub(due).abs()
+  distance.compare(sum_of_shares.mul_int(split.step)) < 0
 }
 
 // Whether the share is within its limits, and within a step of what the last round's rate gives it.

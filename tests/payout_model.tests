@@ -116,7 +116,7 @@ fn expect_model_agrees(split: Split, payments: [Int]) {
 
 // What must hold whatever the rule for spare steps is. The payments have to add up to the total.
 fn expect_no_harm(split: Split, payments: [Int]) {
-  whole = split.total - split.leftover
+  sum_of_shares = split.total - split.leftover
   var received = 0, totals = List.filled(split.shares.size, 0)
   for count, answer in answers(split, payments) {
     received += payments[count]
@@ -125,8 +125,8 @@ fn expect_no_harm(split: Split, payments: [Int]) {
       totals[at] += amount
       expect amount >= 0 and amount % split.step == 0 and totals[at] <= share
 
-      distance = i128(totals[at]) * whole - i128(received - answer.held) * share
-      expect whole == 0 or max(distance, -distance) < i128(split.step) * whole
+      distance = i128(totals[at]) * sum_of_shares - i128(received - answer.held) * share
+      expect sum_of_shares == 0 or max(distance, -distance) < i128(split.step) * sum_of_shares
     }
 
     expect totals.sum() + answer.held == received and 0 <= answer.held < split.step
