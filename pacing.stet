@@ -62,8 +62,9 @@ pub fn installments_for(accounts: [Account], progress: Progress) -> List<Install
 // at exactly that point, this payment paid one early and left one waiting.
 pub fn Installment.is_tied(self) -> Bool { @tied }
 
-// Spare steps go to those whose next steps fall due soonest. Largest remainders would spend one on
-// someone who can wait, and have none when it's needed. With no spare steps, there's no cut.
+// The spare steps are those that are paid, and remain once everyone has been raised. They go to
+// those whose next steps fall due soonest. Largest remainders would spend one on someone who can
+// wait, and have none when it's needed. With no spare steps, there's no cut.
 fn find_cut(positions: [Position], progress: Progress) -> Cut? {
   proved require are_raised(positions, progress)
   claim never panics

@@ -1,8 +1,8 @@
-fn tenths(key: Str, count: Int) -> Due {
-  Due { key, exact: Fraction { whole: count / 10, numerator: count % 10, denominator: 10 } }
+fn tenths(key: Str, count: Int) -> ExactValue {
+  ExactValue { key, exact: Fraction { whole: count / 10, numerator: count % 10, denominator: 10 } }
 }
 
-test "spare steps go to the largest remainders" {
+test "leftover steps go to the largest remainders" {
   expect round_to_steps([tenths("a", 14), tenths("b", 27), tenths("c", 9)], 5, 1).amounts
     == [1, 3, 1]
 }

@@ -18,7 +18,7 @@ import ./fraction
 import ./pacing { Account, Progress }
 import ./pinning { Entry }
 import ./request
-import ./rounding { Due }
+import ./rounding { ExactValue }
 
 pub type Recipient = request.Recipient
 pub type Problem = request.Problem
@@ -39,9 +39,12 @@ pub data Share {
   tied: Bool = false,
 }
 
-// The shares are in the order that the recipients were given. The leftover is the piece of the
-// total that's smaller than a step, which is in no share. Each round divides what those who were
-// pinned in earlier rounds left, and the last one sets the exact values of all the others.
+// The shares are in the order that the recipients were given. Each round divides what those who
+// were pinned in earlier rounds left, and the last one sets the exact values of all the others.
+//
+// The `leftover` is the piece of the total that's smaller than a step, which is in no share. It's
+// not one of the "leftover steps" that the sentences tell of. Those are the whole steps that remain
+// once the exact values are rounded down, and they all go into shares.
 pub type Split {
   pub readonly total: Int,
   pub readonly step: Int,
@@ -146,23 +149,23 @@ fn rounded_shares(
 
   claim every share in result { share.is_tied() == share.is_tied_among(result, step) }
 
-  dues = List.filled_by(entries.size, at => Due {
+  values = List.filled_by(entries.size, at => ExactValue {
     key: recipients[at].key,
     exact: entries[at].exact(last),
   })
 
-  prove dues.sum(due => due.exact.scaled()) == amount * last.weight
+  prove values.sum(value => value.exact.scaled()) == amount * last.weight
   proof room_holds_whole_steps(recipients, total, step)
   proof scaling_keeps_order(total - total % step, amount, last.weight)
   proof scaling_keeps_order(amount, total, last.weight)
-  rounded = rounding.round_to_steps(dues, total, step)
+  rounded = rounding.round_to_steps(values, total, step)
 
   shares = List.filled_by(entries.size, at => Share {
     recipient: recipients[at],
     amount: rounded.amounts[at],
-    exact: dues[at].exact,
+    exact: values[at].exact,
     basis: entries[at].basis,
-    tied: rounded.tied_remainder == dues[at].exact.past_last_step(step),
+    tied: rounded.tied_remainder == values[at].exact.past_last_step(step),
   })
 
   prove every share in shares { share.follows(last, step) }
@@ -171,7 +174,7 @@ fn rounded_shares(
   }
 
   prove every at, share in shares { share.is_tied() == share.is_tied_among(shares, step) } by {
-    shares_tie_as_dues_do(shares, dues, rounded.amounts, step, at)
+    shares_tie_as_values_do(shares, values, rounded.amounts, step, at)
   }
 
   shares
@@ -195,7 +198,7 @@ pub fn Split.share_of(self, key: Str) -> read Share? {
   @shares.first_where(share => share.recipient.key == key)
 }
 
-// Whether the share was rounded up, by getting one of the leftover steps.
+// Whether the share was rounded up. Its extra step is what its sentence calls a leftover step.
 pub fn Share.has_extra_step(self) -> Bool {
   claim result == (@amount * @exact.denominator > @exact.scaled())
 

@@ -53,12 +53,18 @@ proof fn rounding_keeps_limits(share: Share, rate: Division, step: Int) {
   }
 }
 
-// The shares have the dues' exact values and amounts, so they have the same ties.
-proof fn shares_tie_as_dues_do(shares: [Share], dues: [Due], amounts: [Int], step: Int, at: Int) {
-  require shares.size == dues.size, amounts.size == dues.size, 0 <= at < dues.size
+// The shares have these exact values and amounts, so they have the same ties.
+proof fn shares_tie_as_values_do(
+  shares: [Share],
+  values: [ExactValue],
+  amounts: [Int],
+  step: Int,
+  at: Int,
+) {
+  require shares.size == values.size, amounts.size == values.size, 0 <= at < values.size
   require every other, share in shares {
-    share.exact == dues[other].exact and share.amount == amounts[other]
+    share.exact == values[other].exact and share.amount == amounts[other]
   }
 
-  claim shares[at].is_tied_among(shares, step) == dues[at].is_tied_among(dues, amounts, step)
+  claim shares[at].is_tied_among(shares, step) == values[at].is_tied_among(values, amounts, step)
 }
