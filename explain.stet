@@ -54,7 +54,7 @@ pub fn Split.derivations(self) -> List<Text> {
 pub spec fn Split.is_told_by(self, share: Share, sentence: Text) -> Bool {
   remainder = share.exact.past_last_step(@step)
   ending = if share.is_tied() { ", in a tie that goes to the earlier key." } else { "." }
-  sentence.starts_with("{request.printable(share.recipient.key)} gets {share.amount}: ")
+  sentence.starts_with("{keys.printable(share.recipient.key)} gets {share.amount}: ")
     and sentence.ends_with(" key.") == share.is_tied()
     and if share.basis is :by_weight {
       if share.has_extra_step() {
@@ -73,7 +73,7 @@ fn Split.derivation(self, share: Share) -> Text {
 
   proof only_remainders_tie(self, share)
   tie = tie_text(share.is_tied())
-  "{request.printable(share.recipient.key)} gets {share.amount}: {@reason_for(share)}{tie}."
+  "{keys.printable(share.recipient.key)} gets {share.amount}: {@reason_for(share)}{tie}."
 }
 
 fn tie_text(is_tied: Bool) -> Text {

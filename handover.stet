@@ -13,9 +13,9 @@ pub type HandoverProblem = unknown_key(Text) | above_cap(key: Text, amount: Int,
 pub HandoverProblem is Shown {
   fn text(self) -> Text {
     match self {
-      :unknown_key(key) => "no recipient has the key {request.quoted(key)}"
+      :unknown_key(key) => "no recipient has the key {keys.quoted(key)}"
       :above_cap(key, amount, cap) =>
-        "{request.quoted(key)} would get {amount} with the leftover, but has a cap of {cap}"
+        "{keys.quoted(key)} would get {amount} with the leftover, but has a cap of {cap}"
     }
   }
 }
@@ -69,7 +69,7 @@ pub fn Split.hand_leftover_to(self, key: Str) -> Handover fails HandoverProblem 
 
 fn handover_text(key: Str, amount: Int, share: Int, leftover: Int) -> Text {
   ending = if leftover == 0 { "there's no leftover" } else { "the leftover of {leftover}" }
-  "{request.printable(key)} gets {amount}: its share of {share}, and {ending}."
+  "{keys.printable(key)} gets {amount}: its share of {share}, and {ending}."
 }
 
 pub spec fn HandoverProblem.is_true_of(self, split: Split, named: Str) -> Bool {

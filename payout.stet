@@ -180,7 +180,7 @@ pub fn Payment.derivations(self) -> List<Text> {
 }
 
 fn Payment.derivation(self, installment: Installment) -> Text {
-  gets = "{request.printable(installment.key)} gets {installment.amount}"
+  gets = "{keys.printable(installment.key)} gets {installment.amount}"
   ending = match installment.standing {
     :no_share => return "{gets}: it has no share."
     :at_due => ""

@@ -5,6 +5,7 @@
 part proofs/handover_order, proofs/holdings, proofs/order, proofs/payout_order, proofs/refusals
 part proofs/round_order
 
+import ./keys
 import ./pacing { Account, Position, Progress }
 import ./pinning
 import ./request
@@ -248,10 +249,10 @@ pub spec fn are_holders(holders: [Recipient], step: Int) -> Bool {
 // Every sentence and refusal names a key in one of these two ways.
 pub proof fn different_keys_print_differently(a: Str, b: Str) {
   require a != b
-  claim request.printable(a) != request.printable(b)
-  claim request.quoted(a) != request.quoted(b)
+  claim keys.printable(a) != keys.printable(b)
+  claim keys.quoted(a) != keys.quoted(b)
 
-  if request.spelling(a) == request.spelling(b) { request.only_one_key_fits(a, b) }
+  if keys.spelling(a) == keys.spelling(b) { keys.only_one_key_fits(a, b) }
 }
 
 spec fn pay_the_same(a: Split, b: Split) -> Bool {

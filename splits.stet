@@ -15,6 +15,7 @@ must terminate
 part explain, handover, payout, share_rules, proofs/splits, proofs/explain
 
 import ./fraction
+import ./keys
 import ./pacing { Account, Progress }
 import ./pinning { Entry }
 import ./request

@@ -1,7 +1,7 @@
 // Why different keys print differently: whatever looks like a code in the text is one, so the text
 // can be read back a character at a time.
 
-part of request
+part of keys
 
 // What `printable` writes, from the front, so that a proof can follow it by induction.
 pub spec fn spelling(key: Str) -> [u8] {
