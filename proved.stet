@@ -52,30 +52,8 @@ pub proof fn ties_go_to_the_earlier_key(split: Split, winner: Share, loser: Shar
   claim winner.recipient.key < loser.recipient.key
 }
 
-// Reordering the recipients changes neither whether they're refused, nor anyone's amount.
-pub proof fn order_is_ignored(
-  total: Int,
-  recipients: [Recipient],
-  reordered: [Recipient],
-  step: Int,
-) {
-  require is_permutation(recipients, reordered)
-  claim request.is_acceptable(total, recipients, step)
-    == request.is_acceptable(total, reordered, step)
-  claim if splits.split(total, recipients, step) returns a
-      and splits.split(total, reordered, step) returns b {
-    pay_the_same(a, b)
-  }
-
-  permutation_distinct(recipients, reordered, who => who.key)
-  if splits.split(total, recipients, step) returns a
-      and splits.split(total, reordered, step) returns b {
-    only_one_split_fits(a, b)
-  }
-}
-
-// Nor does it change the rounds, or any part of a share: its exact value, its basis, its pin or
-// whether it's tied.
+// Reordering the recipients changes neither the rounds nor any part of a share: its amount, its
+// exact value, its basis, its pin or whether it's tied.
 pub proof fn order_changes_no_derivation(
   total: Int,
   recipients: [Recipient],
@@ -119,7 +97,7 @@ pub proof fn order_changes_no_sentence(
   }
 }
 
-// Nor does it change which problem is reported.
+// Nor whether the request is refused, or which problem is reported.
 pub proof fn order_changes_no_refusal(
   total: Int,
   recipients: [Recipient],
@@ -127,11 +105,14 @@ pub proof fn order_changes_no_refusal(
   step: Int,
 ) {
   require is_permutation(recipients, reordered)
+  claim request.is_acceptable(total, recipients, step)
+    == request.is_acceptable(total, reordered, step)
   claim if splits.split(total, recipients, step) fails Problem(a)
       and splits.split(total, reordered, step) fails Problem(b) {
     a == b
   }
 
+  permutation_distinct(recipients, reordered, who => who.key)
   if splits.split(total, recipients, step) fails Problem(a)
       and splits.split(total, reordered, step) fails Problem(b) {
     still_comes_first(b, total, reordered, recipients, step)
@@ -253,14 +234,6 @@ pub proof fn different_keys_print_differently(a: Str, b: Str) {
   claim keys.quoted(a) != keys.quoted(b)
 
   if keys.spelling(a) == keys.spelling(b) { keys.only_one_key_fits(a, b) }
-}
-
-spec fn pay_the_same(a: Split, b: Split) -> Bool {
-  every x in a.shares {
-    every y in b.shares {
-      if x.recipient.key == y.recipient.key { x.amount == y.amount }
-    }
-  }
 }
 
 spec fn have_the_same_shares(a: Split, b: Split) -> Bool {

@@ -2,11 +2,14 @@
 
 part of splits
 
-// A pin names a round that took place. No offer is more than the largest Int, so only a recipient
-// who has a cap can be pinned at one.
-proof fn pins_are_real(split: Split, share: Share) {
+// A pin names a round that took place.
+internal proof fn pins_name_rounds(split: Split) {
+  claim every share in split.shares { share.basis.is_set_within(split.rounds.size) }
+}
+
+// No offer is more than the largest Int, so only a recipient who has a cap can be pinned at one.
+proof fn pinned_caps_exist(split: Split, share: Share) {
   require split.shares.has(share)
-  claim share.basis.is_set_within(split.rounds.size)
   claim if share.basis is :at_cap(_) { share.recipient.cap is not none }
 
   all = participants_of(split.shares, split.step)
@@ -28,7 +31,7 @@ proof fn only_remainders_tie(split: Split, share: Share) {
     share.basis is :by_weight and share.exact.remainder(split.step) > 0
   }
 
-  pins_are_real(split, share)
+  pinned_caps_exist(split, share)
   prove every other in split.shares {
     if other.has_extra_step() { other.exact.remainder(split.step) > 0 }
   } by {

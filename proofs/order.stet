@@ -233,6 +233,14 @@ proof fn nobody_gets_more(a: Split, b: Split, x: Share, other_x: Share) {
   }
 }
 
+spec fn pay_the_same(a: Split, b: Split) -> Bool {
+  every x in a.shares {
+    every y in b.shares {
+      if x.recipient.key == y.recipient.key { x.amount == y.amount }
+    }
+  }
+}
+
 proof fn only_one_split_fits(a: Split, b: Split) {
   require are_rivals(a, b)
   claim pay_the_same(a, b)

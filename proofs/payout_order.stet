@@ -69,10 +69,6 @@ proof fn only_one_installment_fits(
   }
 }
 
-proof fn only_one_fraction_fits(a: Fraction, b: Fraction) {
-  claim if a.denominator == b.denominator and a.scaled() == b.scaled() { a == b }
-}
-
 proof fn next_accounts_are_among(
   a: [Account],
   b: [Account],

@@ -36,8 +36,8 @@ spec fn agree_before(round: Int, a: Split, b: Split) -> Bool {
   }
 }
 
-proof fn equal_fractions_have_equal_parts(x: splits.Fraction, y: splits.Fraction) {
-  claim if x.denominator == y.denominator and x.scaled() == y.scaled() { x == y }
+proof fn only_one_fraction_fits(a: Fraction, b: Fraction) {
+  claim if a.denominator == b.denominator and a.scaled() == b.scaled() { a == b }
 }
 
 spec fn pins_floors(split: Split, round: Int, rate: Division) -> Bool {
@@ -84,7 +84,7 @@ proof fn round_is_the_same(round: Int, a: Split, b: Split) {
     }
   } by {
     if x.basis is :at_floor(p) | :at_cap(p) and y.basis is :at_floor(q) | :at_cap(q) {
-      equal_fractions_have_equal_parts(p.offered, q.offered)
+      only_one_fraction_fits(p.offered, q.offered)
     }
   }
 }
@@ -98,13 +98,9 @@ proof fn first_rounds_are_the_same(count: Int, a: Split, b: Split) {
     first_rounds_are_the_same(count - 1, a, b)
     round_is_the_same(count - 1, a, b)
   } else {
-    pins_name_rounds(a)
-    pins_name_rounds(b)
+    splits.pins_name_rounds(a)
+    splits.pins_name_rounds(b)
   }
-}
-
-proof fn pins_name_rounds(split: Split) {
-  claim every share in split.shares { share.basis.is_set_within(split.rounds.size) }
 }
 
 proof fn stops_no_sooner(a: Split, b: Split) {
@@ -114,7 +110,7 @@ proof fn stops_no_sooner(a: Split, b: Split) {
   count = a.rounds.size
   if count < b.rounds.size {
     first_rounds_are_the_same(count, a, b)
-    pins_name_rounds(a)
+    splits.pins_name_rounds(a)
     permutation_has_same_items(splits.recipients_of(a.shares), splits.recipients_of(b.shares))
     prove every y in b.shares {
       any x in a.shares { x.recipient == y.recipient }
@@ -166,7 +162,7 @@ proof fn only_one_record_fits(a: Split, b: Split) {
   stops_no_sooner(b, a)
   first_rounds_are_the_same(a.rounds.size, a, b)
 
-  pins_name_rounds(a)
+  splits.pins_name_rounds(a)
   only_one_split_fits(a, b)
   prove every x in a.shares {
     every y in b.shares {
@@ -174,7 +170,7 @@ proof fn only_one_record_fits(a: Split, b: Split) {
     }
   } by {
     prove splits.recipients_of(b.shares).has(x.recipient)
-    equal_fractions_have_equal_parts(x.exact, y.exact)
+    only_one_fraction_fits(x.exact, y.exact)
   }
 
   prove every x in a.shares {
