@@ -2,8 +2,9 @@
 // file is only here for its proofs. `split` claims that it succeeds exactly when `is_acceptable` is
 // true.
 
-part proofs/handover_order, proofs/holdings, proofs/order, proofs/payout_order, proofs/refusals
-part proofs/round_order
+part proofs/holdings, proofs/rates
+part proofs/order/amounts, proofs/order/derivations, proofs/order/handovers
+part proofs/order/installments, proofs/order/refusals
 
 import ./keys
 import ./pacing { Account, Position, Progress }

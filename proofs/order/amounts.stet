@@ -1,11 +1,13 @@
-// Why the order of the recipients can't matter: the claims on Split leave room for only one answer.
+// Why the order of the recipients can't change an amount: the claims on Split leave room for only
+// one answer.
 //
-// A higher rate gives nobody less, so two rates that give the same sum give everyone the same exact
-// value. Remainders then rank alike in both splits, so if anyone had more in one of them, nobody
-// could have less there, and its amounts would add up to more.
+// Both orders give everyone the same exact value (proofs/rates.stet). Remainders then rank alike in
+// both splits, so if anyone had more in one of them, nobody could have less there, and its amounts
+// would add up to more.
 
 part of proved
 
+// Whether they're splits of the same request, apart from the order of the recipients.
 spec fn are_rivals(a: Split, b: Split) -> Bool {
   a.total == b.total
     and a.step == b.step
@@ -15,82 +17,6 @@ spec fn are_rivals(a: Split, b: Split) -> Bool {
     and is_permutation(splits.recipients_of(a.shares), splits.recipients_of(b.shares))
     and a.shares.all_distinct(share => share.recipient.key)
     and b.shares.all_distinct(share => share.recipient.key)
-}
-
-proof fn higher_rate_gives_no_less(who: Recipient, low: Division, high: Division, step: Int) {
-  require who.weight >= 0, low.amount * high.weight <= high.amount * low.weight
-  claim splits.fair_value(who, low, step) * high.weight
-    <= splits.fair_value(who, high, step) * low.weight
-
-  scaling_moves_inside(
-    who.lowest(step) * low.weight,
-    low.amount * who.weight,
-    who.highest(step) * low.weight,
-    high.weight,
-  )
-}
-
-proof fn scaling_moves_inside(low: Int, value: Int, high: Int, factor: Int) {
-  require factor > 0
-  claim max(low, min(value, high)) * factor == max(low * factor, min(value * factor, high * factor))
-}
-
-proof fn equal_sums_have_equal_terms(
-  recipients: [Recipient],
-  f: fn(Recipient) -> Int,
-  g: fn(Recipient) -> Int,
-) {
-  require every who in recipients { f(who) <= g(who) }
-  claim recipients.sum(f) <= recipients.sum(g)
-  claim if recipients.sum(f) == recipients.sum(g) {
-    every who in recipients { f(who) == g(who) }
-  }
-
-  if recipients.size > 0 {
-    equal_sums_have_equal_terms(recipients[..recipients.size - 1], f, g)
-  }
-}
-
-proof fn rates_agree(
-  recipients: [Recipient],
-  low: Division,
-  high: Division,
-  amount: Int,
-  step: Int,
-) {
-  require every who in recipients { who.weight >= 0 }
-  require low.amount * high.weight <= high.amount * low.weight
-  require recipients.sum(who => splits.fair_value(who, low, step)) == amount * low.weight
-  require recipients.sum(who => splits.fair_value(who, high, step)) == amount * high.weight
-  claim every who in recipients {
-    splits.fair_value(who, low, step) * high.weight
-      == splits.fair_value(who, high, step) * low.weight
-  }
-
-  prove every who in recipients {
-    high.weight * splits.fair_value(who, low, step)
-      <= low.weight * splits.fair_value(who, high, step)
-  } by {
-    higher_rate_gives_no_less(who, low, high, step)
-  }
-
-  sum_scaled(
-    recipients,
-    high.weight,
-    who => splits.fair_value(who, low, step),
-    who => high.weight * splits.fair_value(who, low, step),
-  )
-  sum_scaled(
-    recipients,
-    low.weight,
-    who => splits.fair_value(who, high, step),
-    who => low.weight * splits.fair_value(who, high, step),
-  )
-  equal_sums_have_equal_terms(
-    recipients,
-    who => high.weight * splits.fair_value(who, low, step),
-    who => low.weight * splits.fair_value(who, high, step),
-  )
 }
 
 spec fn have_same_value(x: Share, y: Share) -> Bool {
