@@ -49,24 +49,6 @@ pub fn Split.derivations(self) -> List<Text> {
   @shares.map(share => @derivation(share))
 }
 
-// Whether the sentence gives the share's key and amount, its remainder if it has one, and a tie
-// just if it's in one.
-pub spec fn Split.is_told_by(self, share: Share, sentence: Text) -> Bool {
-  remainder = share.exact.past_last_step(@step)
-  ending = if share.is_tied() { ", in a tie that goes to the earlier key." } else { "." }
-  sentence.starts_with("{keys.printable(share.recipient.key)} gets {share.amount}: ")
-    and sentence.ends_with(" key.") == share.is_tied()
-    and if share.basis is :by_weight {
-      if share.has_extra_step() {
-        sentence.ends_with(" remainder of {remainder} wins a leftover step{ending}")
-      } else if remainder.scaled() > 0 {
-        sentence.ends_with(" remainder of {remainder} wins no leftover step{ending}")
-      } else {
-        sentence.ends_with(" = {share.exact}.")
-      }
-    }
-}
-
 fn Split.derivation(self, share: Share) -> Text {
   proved require @shares.has(share)
   claim @is_told_by(share, result)

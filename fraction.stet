@@ -1,24 +1,11 @@
 // Exact amounts that needn't be whole.
 
+part fraction_rules
+
 // The number `whole + numerator / denominator`. It isn't in lowest terms, so that the exact values
 // of one split all have the same denominator and can be compared part by part.
 pub data Fraction { whole: Int, numerator: i128, denominator: i128 }
   where whole >= 0 and 0 <= numerator < denominator
-
-// The number times its denominator, which lets claims about it use whole numbers.
-pub spec fn Fraction.scaled(self) -> Int { @whole * @denominator + @numerator }
-
-// What's over the last whole step, scaled in the same way.
-pub spec fn Fraction.remainder(self, step: Int) -> Int {
-  if step < 1 { 0 } else { @whole % step * @denominator + @numerator }
-}
-
-// Whether the amount is a multiple of the step, and less than one step from this number.
-pub spec fn Fraction.rounds_to(self, amount: Int, step: Int) -> Bool {
-  step >= 1
-    and amount % step == 0
-    and (amount - step) * @denominator < @scaled() < (amount + step) * @denominator
-}
 
 // What's over the last whole step.
 internal fn Fraction.past_last_step(self, step: Int) -> Fraction {

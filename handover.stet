@@ -71,14 +71,3 @@ fn handover_text(key: Str, amount: Int, share: Int, leftover: Int) -> Text {
   ending = if leftover == 0 { "there's no leftover" } else { "the leftover of {leftover}" }
   "{keys.printable(key)} gets {amount}: its share of {share}, and {ending}."
 }
-
-pub spec fn HandoverProblem.is_true_of(self, split: Split, named: Str) -> Bool {
-  match self {
-    :unknown_key(key) => key == named and every share in split.shares { share.recipient.key != key }
-    :above_cap(key, amount, cap) => key == named and amount > cap and any share in split.shares {
-      share.recipient.key == key
-        and share.recipient.cap == cap
-        and amount == share.amount + split.leftover
-    }
-  }
-}

@@ -1,6 +1,6 @@
 // Prints a recipient's key, for every sentence and refusal that names one.
 
-part proofs/keys
+part keys_rules, proofs/keys
 
 const code_start = `\u{`
 

@@ -1,6 +1,6 @@
 // Decides what each recipient gets of a payment, so that everyone keeps pace with what's been paid.
 
-part pace_rules, proofs/pacing
+part pacing_rules, proofs/pacing
 
 import ./fraction { Fraction, portion }
 

@@ -140,20 +140,6 @@ pub fn Payout.pay(edit self, payment: Int) -> Payment fails PaymentProblem {
   }
 }
 
-internal spec fn Payout.is_start_of(self, split: Split) -> Bool {
-  @total == split.total
-    and @step == split.step
-    and @received == 0
-    and @accounts.size == split.shares.size
-    and every at, share in split.shares {
-      @accounts[at].key == share.recipient.key
-        and @accounts[at].share == share.amount
-        and @accounts[at].running_total == 0
-    }
-}
-
-internal spec fn Payout.progress(self) -> Progress { progress_at(@received, @total, @step) }
-
 fn progress_at(received: Int, total: Int, step: Int) -> Progress {
   require 0 <= received <= total, step >= 1
 

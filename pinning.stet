@@ -1,7 +1,7 @@
 // Finds each recipient's exact value, by pinning those who break a limit and dividing the rest
 // again.
 
-part round_rules, proofs/pinning, proofs/rounds
+part pinning_rules, proofs/pinning, proofs/rounds
 
 import ./fraction { Fraction, portion }
 
@@ -180,30 +180,5 @@ fn Entry.pinned_amount(self) -> Int {
     :by_weight => 0
     :at_floor(_) | :no_weight => @low
     :at_cap(_) => @high
-  }
-}
-
-// The claims above are written in these terms. A division stands for its rate, `amount / weight`,
-// and a value at that rate is multiplied by the division's weight, to keep it whole.
-
-// The entry's weight times the rate, moved inside its limits.
-pub spec fn Entry.value_at(self, rate: Division) -> Int {
-  max(@low * rate.weight, min(rate.amount * @weight, @high * rate.weight))
-}
-
-// Whether the entry is pinned at a limit exactly if this rate would break it.
-pub spec fn Entry.is_settled(self, rate: Division) -> Bool {
-  offered = rate.amount * @weight
-  match @basis {
-    :by_weight => @low * rate.weight <= offered <= @high * rate.weight and @weight <= rate.weight
-    :at_floor(_) => offered < @low * rate.weight
-    :at_cap(_) => offered > @high * rate.weight
-    :no_weight => true
-  }
-}
-
-pub spec fn have_same_terms(a: [Entry], b: [Entry]) -> Bool {
-  a.size == b.size and every at in 0..a.size {
-    a[at].weight == b[at].weight and a[at].low == b[at].low and a[at].high == b[at].high
   }
 }

@@ -1,6 +1,6 @@
 // What a caller asks for, and the reasons that it can be refused.
 
-part refusal_rules
+part request_rules
 
 import ./keys { quoted }
 

@@ -12,7 +12,7 @@ pub module
 must not panic
 must terminate
 
-part explain, handover, payout, share_rules, proofs/splits, proofs/explain
+part explain, handover, payout, splits_rules, proofs/splits, proofs/explain
 
 import ./fraction
 import ./keys

@@ -3,19 +3,6 @@
 
 part of keys
 
-// What `printable` writes, from the front, so that a proof can follow it by induction.
-pub spec fn spelling(key: Str) -> [u8] {
-  decreases key.size
-
-  (c, size) = key.decode_char(0) else return []
-  start = if needs_code_first(key) { code_for(c) } else { key[..size] }
-  start + spelling(key[size..])
-}
-
-spec fn needs_code_first(key: Str) -> Bool {
-  key.decode_char(0) is some((c, _)) and (c.is_unsafe_to_print() or key.starts_with(code_start))
-}
-
 proof fn plain_key_is_its_spelling(key: Str) {
   require not key.chars.any(c => c.is_unsafe_to_print()), not key.contains(code_start)
   claim spelling(key) == key

@@ -3,21 +3,6 @@
 
 part of pacing
 
-spec fn Position.is_sound(self, progress: Progress) -> Bool {
-  0 <= @had <= @raised <= @share <= progress.sum_of_shares
-    and @share % progress.step == 0
-    and @raised == max(@had, progress.owed_for(@share))
-    and progress.is_near_due(@raised, @share)
-}
-
-// Whether the positions are ready for the spare steps to be given out.
-pub spec fn are_raised(all: [Position], progress: Progress) -> Bool {
-  all.all_distinct(position => position.key)
-    and (every position in all { position.is_sound(progress) })
-    and all.sum(position => position.share) == progress.sum_of_shares
-    and all.sum(position => position.raised) <= progress.paid
-}
-
 proof fn raising_is_sound(account: Account, earlier: Progress, now: Progress) {
   require now.follows(earlier), earlier.is_near_due(account.running_total, account.share)
   require account.share % now.step == 0, account.share <= now.sum_of_shares
@@ -362,16 +347,6 @@ proof fn paying_early_leaves_enough(all: [Position], now: Progress, later: Progr
 proof fn owed_never_falls(share: Int, now: Progress, later: Progress) {
   require later.follows(now), share >= 0
   claim now.owed_for(share) <= later.owed_for(share)
-}
-
-// Whether the new accounts are the old ones with the running totals that the rules give.
-pub spec fn are_paid_up(after: [Account], before: [Account], now: Progress) -> Bool {
-  all = positions_of(before, now)
-  after.size == before.size and every at, account in after {
-    account.key == before[at].key
-      and account.share == before[at].share
-      and account.running_total == all[at].total_among(all, now)
-  }
 }
 
 proof fn sums_match<T: Exact>(

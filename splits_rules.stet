@@ -1,4 +1,5 @@
-// The terms in which claims say what the shares are. None of this is compiled.
+// The terms in which claims speak of a split: its shares, its sentences, its handovers and its
+// payout. None of this is compiled.
 
 part of splits
 
@@ -68,3 +69,48 @@ pub spec fn Share.is_tied_among(self, shares: [Share], step: Int) -> Bool {
       other.exact.remainder(step) == mine and not other.has_extra_step()
     }
 }
+
+// Whether the sentence gives the share's key and amount, its remainder if it has one, and a tie
+// just if it's in one.
+pub spec fn Split.is_told_by(self, share: Share, sentence: Text) -> Bool {
+  remainder = share.exact.past_last_step(@step)
+  ending = if share.is_tied() { ", in a tie that goes to the earlier key." } else { "." }
+  sentence.starts_with("{keys.printable(share.recipient.key)} gets {share.amount}: ")
+    and sentence.ends_with(" key.") == share.is_tied()
+    and if share.basis is :by_weight {
+      if share.has_extra_step() {
+        sentence.ends_with(" remainder of {remainder} wins a leftover step{ending}")
+      } else if remainder.scaled() > 0 {
+        sentence.ends_with(" remainder of {remainder} wins no leftover step{ending}")
+      } else {
+        sentence.ends_with(" = {share.exact}.")
+      }
+    }
+}
+
+// Whether naming this key really has this problem, with the numbers that it gives.
+pub spec fn HandoverProblem.is_true_of(self, split: Split, named: Str) -> Bool {
+  match self {
+    :unknown_key(key) => key == named and every share in split.shares { share.recipient.key != key }
+    :above_cap(key, amount, cap) => key == named and amount > cap and any share in split.shares {
+      share.recipient.key == key
+        and share.recipient.cap == cap
+        and amount == share.amount + split.leftover
+    }
+  }
+}
+
+// Whether it has an account for each of the split's shares, with nothing paid yet.
+internal spec fn Payout.is_start_of(self, split: Split) -> Bool {
+  @total == split.total
+    and @step == split.step
+    and @received == 0
+    and @accounts.size == split.shares.size
+    and every at, share in split.shares {
+      @accounts[at].key == share.recipient.key
+        and @accounts[at].share == share.amount
+        and @accounts[at].running_total == 0
+    }
+}
+
+internal spec fn Payout.progress(self) -> Progress { progress_at(@received, @total, @step) }

@@ -60,6 +60,21 @@ pub spec fn positions_of(accounts: [Account], progress: Progress) -> [Position] 
   accounts.map(account => position_of(account, progress))
 }
 
+spec fn Position.is_sound(self, progress: Progress) -> Bool {
+  0 <= @had <= @raised <= @share <= progress.sum_of_shares
+    and @share % progress.step == 0
+    and @raised == max(@had, progress.owed_for(@share))
+    and progress.is_near_due(@raised, @share)
+}
+
+// Whether the positions are ready for the spare steps to be given out.
+pub spec fn are_raised(all: [Position], progress: Progress) -> Bool {
+  all.all_distinct(position => position.key)
+    and (every position in all { position.is_sound(progress) })
+    and all.sum(position => position.share) == progress.sum_of_shares
+    and all.sum(position => position.raised) <= progress.paid
+}
+
 pub spec fn spare_steps_of(all: [Position], progress: Progress) -> Int {
   (progress.paid - all.sum(position => position.raised)) / progress.step
 }
@@ -146,4 +161,14 @@ pub spec fn are_installments_for(
   all = positions_of(accounts, progress)
   installments.size == accounts.size
     and every at, installment in installments { installment.is_for(all[at], all, progress) }
+}
+
+// Whether the new accounts are the old ones with the running totals that the rules give.
+pub spec fn are_paid_up(after: [Account], before: [Account], now: Progress) -> Bool {
+  all = positions_of(before, now)
+  after.size == before.size and every at, account in after {
+    account.key == before[at].key
+      and account.share == before[at].share
+      and account.running_total == all[at].total_among(all, now)
+  }
 }

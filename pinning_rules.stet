@@ -1,6 +1,30 @@
-// The terms in which claims say what each round did. None of this is compiled.
+// The terms in which claims say what the exact values are, and what each round did. None of this is
+// compiled. A division stands for its rate, `amount / weight`, and a value at that rate is
+// multiplied by the division's weight, to keep it whole.
 
 part of pinning
+
+// The entry's weight times the rate, moved inside its limits.
+pub spec fn Entry.value_at(self, rate: Division) -> Int {
+  max(@low * rate.weight, min(rate.amount * @weight, @high * rate.weight))
+}
+
+// Whether the entry is pinned at a limit exactly if this rate would break it.
+pub spec fn Entry.is_settled(self, rate: Division) -> Bool {
+  offered = rate.amount * @weight
+  match @basis {
+    :by_weight => @low * rate.weight <= offered <= @high * rate.weight and @weight <= rate.weight
+    :at_floor(_) => offered < @low * rate.weight
+    :at_cap(_) => offered > @high * rate.weight
+    :no_weight => true
+  }
+}
+
+pub spec fn have_same_terms(a: [Entry], b: [Entry]) -> Bool {
+  a.size == b.size and every at in 0..a.size {
+    a[at].weight == b[at].weight and a[at].low == b[at].low and a[at].high == b[at].high
+  }
+}
 
 // A recipient as the rounds see it, with its limits in whole steps.
 pub spec data Participant { weight: Int, low: Int, high: Int, basis: Basis }
