@@ -1,8 +1,4 @@
-const largest = Int.max_value()
-
-fn who(key: Str, weight: Int, floor: Int = 0, cap: Int? = none) -> Recipient {
-  Recipient { key, weight, floor, cap }
-}
+import ./tests/requests { largest, who }
 
 test "a dollar split three ways loses no cent" {
   bill = split(100, [who("cy", 1), who("ann", 1), who("bo", 1)])

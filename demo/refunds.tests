@@ -1,9 +1,5 @@
 import random
-import ../tests/requests
-
-fn who(key: Str, weight: Int, floor: Int = 0, cap: Int? = none) -> Recipient {
-  Recipient { key, weight, floor, cap }
-}
+import ../tests/requests { who }
 
 fn with_a_house() -> Ledger {
   Ledger(splits.split(103, [who("a", 1), who("b", 1), who("house", 0)], step: 5))
@@ -205,8 +201,7 @@ test "in any mix of moves, nobody returns more than they hold, and in the end al
 ) {
   var rng = random.new(seed)
   for _ in 0..20 {
-    request = requests.well_formed(edit rng)
-    split = splits.split(request.total, request.recipients, request.step) catch _ { continue }
+    split = requests.well_formed(edit rng).split() catch _ { continue }
     var ledger = Ledger(split), books = Books(split)
     for _ in 0..rng.below(16) { books.watch(edit ledger, books.any_move(edit rng)) }
     books.watch(edit ledger, :refund(books.received - books.refunded))

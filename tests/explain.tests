@@ -94,8 +94,7 @@ test "the caps are said to have no room only if they have none, or are said to b
 ) {
   var rng = random.new(seed)
   for _ in 0..200 {
-    request = requests.well_formed(edit rng)
-    split = splits.split(request.total, request.recipients, request.step) catch _ { continue }
+    split = requests.well_formed(edit rng).split() catch _ { continue }
     line = split.explain().lines().first_where(line => line.starts_with("The caps")) else continue
 
     weighted = split.shares.filter(share => share.recipient.weight > 0)

@@ -1,12 +1,7 @@
 // Hands leftovers to named recipients, in cases that were worked out by hand.
 
-import splits { Recipient, Split }
-
-const largest = Int.max_value()
-
-fn who(key: Str, weight: Int, floor: Int = 0, cap: Int? = none) -> Recipient {
-  Recipient { key, weight, floor, cap }
-}
+import splits { Split }
+import ./requests { largest, who }
 
 fn refusal(split: Split, key: Str) -> Text? {
   _ = split.hand_leftover_to(key) catch problem { return "{problem}" }

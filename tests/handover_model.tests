@@ -43,9 +43,9 @@ test "handovers agree with the model, however the recipients are ordered" (seed:
   var rng = random.new(seed)
   for _ in 0..20 {
     var request = requests.well_formed(edit rng)
-    split = splits.split(request.total, request.recipients, request.step) catch _ { continue }
+    split = request.split() catch _ { continue }
     rng.shuffle(edit request.recipients)
-    reordered = splits.split(request.total, request.recipients, request.step)
+    reordered = request.split()
     for key in keys_to_try(request) {
       expect outcome(split, key) == model(split, key)
       expect outcome(reordered, key) == outcome(split, key)
@@ -57,7 +57,7 @@ test "the handovers that are drawn reach every answer, with huge totals too" {
   var rng = random.new(1), outcomes = List<Text>()
   for _ in 0..1000 {
     request = requests.well_formed(edit rng)
-    split = splits.split(request.total, request.recipients, request.step) catch _ { continue }
+    split = request.split() catch _ { continue }
     if split.total < 1 << 62 { continue }
     outcomes.append(keys_to_try(request).map(key => outcome(split, key)))
   }

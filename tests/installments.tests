@@ -1,12 +1,7 @@
 // Pays splits out in installments, in cases that were worked out by hand.
 
-import splits { Payment, Payout, Recipient }
-
-const largest = Int.max_value()
-
-fn who(key: Str, weight: Int, floor: Int = 0, cap: Int? = none) -> Recipient {
-  Recipient { key, weight, floor, cap }
-}
+import splits { Payment, Payout }
+import ./requests { largest, who }
 
 fn running_totals(payment: Payment) -> List<Int> {
   payment.installments.map(installment => installment.running_total)

@@ -4,10 +4,7 @@ import ./requests { Request }
 
 // All that a caller can see, with the shares and the lines in an order of their own.
 fn outcome(request: Request) -> Text {
-  split = splits.split(request.total, request.recipients, request.step) catch problem {
-    return "{problem}"
-  }
-
+  split = request.split() catch problem { return "{problem}" }
   shares = split.shares.sorted_by(share => share.recipient.key[..])
   story = split.explain()
   "{shares} {split.leftover} {split.rounds} {split.derivations().sorted()} {story.lines().sorted()}"
@@ -39,8 +36,7 @@ table kind_of(problem: Problem) -> Int {
 test "the requests that are drawn reach every problem, and huge splits of several rounds" {
   var rng = random.new(1), refusals = List.filled(10, 0), huge_splits = 0
   for _ in 0..2000 {
-    request = requests.damaged(edit rng)
-    split = splits.split(request.total, request.recipients, request.step) catch problem {
+    split = requests.damaged(edit rng).split() catch problem {
       refusals[kind_of(problem)] += 1
       continue
     }

@@ -1,5 +1,6 @@
-// Compares payouts with a slow model that's written from the ticket's words, and calls none of the
-// package's code. It has no sort: it looks for the soonest step afresh each time that it pays one.
+// Compares payouts with a slow model that's written from the rules under Installments in README.md,
+// and calls none of the package's code. It has no sort: it looks for the soonest step afresh each
+// time that it pays one.
 
 import random
 import splits { Payment, Recipient, Split }
@@ -151,8 +152,7 @@ fn payments_for(edit rng: random.Rng, split: Split) -> List<Int> {
 test "payouts with numbers of every size agree with the model, and do no harm" (seed: u64) {
   var rng = random.new(seed)
   for _ in 0..20 {
-    request = requests.well_formed(edit rng)
-    split = splits.split(request.total, request.recipients, request.step) catch _ { continue }
+    split = requests.well_formed(edit rng).split() catch _ { continue }
     payments = payments_for(edit rng, split)
     expect_model_agrees(split, payments)
     expect_no_harm(split, payments)
@@ -191,9 +191,9 @@ test "reordering the recipients changes nobody's installment, tie or sentence" (
   var rng = random.new(seed)
   for _ in 0..20 {
     var request = requests.well_formed(edit rng)
-    split = splits.split(request.total, request.recipients, request.step) catch _ { continue }
+    split = request.split() catch _ { continue }
     rng.shuffle(edit request.recipients)
-    reordered = splits.split(request.total, request.recipients, request.step)
+    reordered = request.split()
 
     payments = payments_for(edit rng, split)
     expect answers(reordered, payments).map(outcome) == answers(split, payments).map(outcome)
@@ -203,8 +203,7 @@ test "reordering the recipients changes nobody's installment, tie or sentence" (
 test "the payouts that are drawn reach every ending, with huge totals too" {
   var rng = random.new(1), sentences = List<Text>()
   for _ in 0..2000 {
-    request = requests.well_formed(edit rng)
-    split = splits.split(request.total, request.recipients, request.step) catch _ { continue }
+    split = requests.well_formed(edit rng).split() catch _ { continue }
     if split.total < 1 << 62 { continue }
     sentences.append(answers(split, payments_for(edit rng, split)).flat_map(a => a.derivations()))
   }

@@ -56,8 +56,7 @@ fn numbers_told(message: Str) -> List<Text> {
 test "a problem's message gives the numbers that it holds, and no others" (seed: u64) {
   var rng = random.new(seed)
   for _ in 0..100 {
-    request = requests.damaged(edit rng)
-    _ = splits.split(request.total, request.recipients, request.step) catch problem {
+    _ = requests.damaged(edit rng).split() catch problem {
       expect numbers_told("{problem}") == numbers_in(problem).map(number => "{number}")
     }
   }

@@ -1,9 +1,17 @@
-// Draws requests with numbers of every size, for the other tests.
+// Builds and draws requests, for the other tests.
 
 import random
-import splits { Recipient }
+import splits { Recipient, Split }
+
+pub const largest = Int.max_value()
+
+pub fn who(key: Str, weight: Int, floor: Int = 0, cap: Int? = none) -> Recipient {
+  Recipient { key, weight, floor, cap }
+}
 
 pub data Request { total: Int, recipients: List<Recipient>, step: Int }
+
+pub fn Request.split(self) -> Split { splits.split(@total, @recipients, @step) }
 
 // A request that's well formed. Its numbers are near one scale, so that most can be met, and many
 // have pins. The weights have a scale of their own, and often repeat, so that remainders tie.

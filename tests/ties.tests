@@ -2,14 +2,8 @@
 // that didn't.
 
 import random
-import splits { Recipient, Share, Split }
-import ./requests
-
-const largest = Int.max_value()
-
-fn who(key: Str, weight: Int, floor: Int = 0, cap: Int? = none) -> Recipient {
-  Recipient { key, weight, floor, cap }
-}
+import splits { Share, Split }
+import ./requests { largest, who }
 
 fn tied_keys(split: Split) -> List<Text> {
   split.shares.filter(share => share.is_tied()).map(share => share.recipient.key)
@@ -100,8 +94,7 @@ fn is_tied_by_search(share: Share, split: Split) -> Bool {
 test "a share is said to be tied exactly when it is, for numbers of every size" (seed: u64) {
   var rng = random.new(seed)
   for _ in 0..40 {
-    request = requests.well_formed(edit rng)
-    split = splits.split(request.total, request.recipients, request.step) catch _ { continue }
+    split = requests.well_formed(edit rng).split() catch _ { continue }
     for share in split.shares { expect share.is_tied() == is_tied_by_search(share, split) }
   }
 }
@@ -109,8 +102,7 @@ test "a share is said to be tied exactly when it is, for numbers of every size" 
 test "the requests that are drawn reach ties in huge splits with steps and pins" {
   var rng = random.new(1), ties = 0
   for _ in 0..5000 {
-    request = requests.well_formed(edit rng)
-    split = splits.split(request.total, request.recipients, request.step) catch _ { continue }
+    split = requests.well_formed(edit rng).split() catch _ { continue }
     if tied_keys(split).is_empty() { continue }
     if split.total > 1 << 62 and split.step > 1 and split.rounds.size > 1 { ties += 1 }
   }

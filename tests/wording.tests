@@ -103,8 +103,7 @@ fn story(split: Split) -> List<Text> {
 test "every line of the explanation is the one that the numbers call for" (seed: u64) {
   var rng = random.new(seed)
   for _ in 0..40 {
-    request = requests.well_formed(edit rng)
-    split = splits.split(request.total, request.recipients, request.step) catch _ { continue }
+    split = requests.well_formed(edit rng).split() catch _ { continue }
     expect split.explain() == story(split).join("\n")
   }
 }
