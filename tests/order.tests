@@ -10,14 +10,22 @@ fn outcome(request: Request) -> Text {
   "{shares} {split.leftover} {split.rounds} {split.derivations().sorted()} {story.lines().sorted()}"
 }
 
+fn expect_order_is_ignored(edit rng: random.Rng, request: Request) {
+  var reordered = copy request
+  rng.shuffle(edit reordered.recipients)
+  expect outcome(reordered) == outcome(request)
+}
+
 test "reordering changes nothing, whatever the numbers and the faults" (seed: u64) {
   var rng = random.new(seed)
   for _ in 0..40 {
-    var request = requests.damaged(edit rng)
-    before = outcome(request)
-    rng.shuffle(edit request.recipients)
-    expect outcome(request) == before
+    expect_order_is_ignored(edit rng, requests.damaged(edit rng))
   }
+}
+
+test "nor does it change a small split's shares, derivations or refusal" (seed: u64) {
+  var rng = random.new(seed)
+  for _ in 0..40 { expect_order_is_ignored(edit rng, requests.small(edit rng)) }
 }
 
 table kind_of(problem: Problem) -> Int {

@@ -16,10 +16,7 @@ pub fn Request.split(self) -> Split { splits.split(@total, @recipients, @step) }
 // A request that's well formed. Its numbers are near one scale, so that most can be met, and many
 // have pins. The weights have a scale of their own, and often repeat, so that remainders tie.
 pub fn well_formed(edit rng: random.Rng) -> Request {
-  var keys: List<Text> = ["a", "B", "ab", "", "é", "10", "9", "a b"]
-  rng.shuffle(edit keys)
-  keys.truncate(rng.below(9))
-
+  keys = some_of(edit rng, ["a", "B", "ab", "", "é", "10", "9", "a b"])
   scale = any_scale(edit rng)
   weight_scale = any_scale(edit rng)
   step = if rng.below(3) == 0 { 1 } else { 1 + rng.below(scale / 8) }
@@ -60,6 +57,47 @@ pub fn damaged(edit rng: random.Rng) -> Request {
   }
 
   request
+}
+
+// A request whose numbers are small enough for a model that tries every answer.
+pub fn small(edit rng: random.Rng) -> Request {
+  total = rng.below(70)
+  recipients = some_of(edit rng, ["a", "B", "ab", "", "é", "10", "9"]).map(key => {
+    floor = if rng.below(3) == 0 { rng.below(16) } else { 0 }
+    cap = if rng.below(2) == 0 { some(floor + rng.below(16)) } else { none }
+    Recipient { key, weight: rng.below(6), floor, cap }
+  })
+
+  Request { total, recipients, step: 1 + rng.below(4) }
+}
+
+// Every total below 10, between every two recipients with a few small weights and limits.
+pub fn small_pairs(step: Int) -> List<Request> {
+  var kinds = List<Recipient>()
+  for weight in 0..3 {
+    for floor in [0, 1, 4] {
+      for cap in [none, some(0), some(3), some(4), some(5)] {
+        kinds.push(who("b", weight, floor, cap))
+      }
+    }
+  }
+
+  var pairs = List<Request>()
+  for first in kinds {
+    for second in kinds {
+      recipients: List<Recipient> = [first, Recipient { ..second, key: "a" }]
+      for total in 0..10 { pairs.push(Request { total, recipients, step }) }
+    }
+  }
+
+  pairs
+}
+
+// They aren't in order, so that a tie that went by position would show.
+fn some_of(edit rng: random.Rng, take keys: List<Text>) -> List<Text> {
+  rng.shuffle(edit keys)
+  keys.truncate(rng.below(keys.size + 1))
+  keys
 }
 
 // From 15 up to the largest Int.

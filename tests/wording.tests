@@ -109,24 +109,9 @@ test "every line of the explanation is the one that the numbers call for" (seed:
 }
 
 test "and so it is for every small split between two" {
-  var kinds = List<splits.Recipient>()
-  for weight in 0..3 {
-    for floor in [0, 1, 4] {
-      for cap in [none, some(0), some(4), some(5)] {
-        kinds.push(splits.Recipient { key: "b", weight, floor, cap })
-      }
-    }
-  }
-
-  step = each(1..4)
-  for first in kinds {
-    for second in kinds {
-      pair = [first, splits.Recipient { ..second, key: "a" }]
-      for total in 0..10 {
-        split = splits.split(total, pair, step) catch _ { continue }
-        expect split.explain() == story(split).join("\n")
-      }
-    }
+  for request in requests.small_pairs(step: each(1..4)) {
+    split = request.split() catch _ { continue }
+    expect split.explain() == story(split).join("\n")
   }
 }
 
