@@ -87,7 +87,7 @@ of 11 on the first two, the shares are 20, 20, 50 and 10. The limits as given wo
 The total, weights and limits may be any Ints from 0 up, and keys have to differ. Time depends on
 the keys and the limits. On one 4-core machine, built by `stet build`, `split` took 1 to 4 s for
 a million recipients with keys of 25 bytes. Splitting and explaining for a million tied recipients with
-short keys took about 1 s. test/large.stet prints those times, and peaked at about 750 MB.
+short keys took about 1 s. The large scripts in test/ print those times, and peaked at about 750 MB.
 
 A key may be any text. Where it's printed, a control character, a line separator or a mark that
 changes the text's direction is written as its code, such as `\u{a}`, so a key can't add or hide a
@@ -397,8 +397,8 @@ Every call of the package ends, and doesn't panic or overflow, given enough memo
 - That a key's unsafe characters are printed as the right codes, wherever it's printed (tests/keys.tests).
 - That reordering changes only the order of `explain()`'s lines (tests/order.tests).
 - That there are under 100 rounds, on four samples of a million recipients, one of which is made to
-  need many (test/large.stet). That script also splits and explains for a million who are all tied,
-  pays each of those splits out, hands a leftover to the last of a million, and refunds a million. No
+  need many (test/large_*.stet). Those also split and explain for a million who are all tied,
+  pay each of those splits out, hand a leftover to the last of a million, and refund a million. No
   test limits time or memory.
 
 Amounts, exact values, ties and refusals are also compared with a slow model, in tests/model.tests,
