@@ -362,7 +362,7 @@ For every split that's paid out, and every run of payments:
   has the right case and numbers, and the payout is left as it was.
 - Reordering the recipients changes nobody's installment, tie or sentence.
 
-For the `Ledger` under Refunds, through any mix of payments, handovers and refunds (demo/proved.stet):
+For the `Ledger` under Refunds, through any mix of payments, handovers and refunds (demo/refunds_proof.stet):
 - Nobody returns more than they hold, and once all that was received is refunded, everyone holds 0.
 - A refund is refused exactly when it's negative, or more than was received and not yet refunded. A call
   that's refused changes nothing, and a refund never changes the payout.

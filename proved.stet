@@ -2,9 +2,8 @@
 // file is only here for its proofs. `split` claims that it succeeds exactly when `is_acceptable` is
 // true.
 
-part proofs/holdings, proofs/rates
 part proofs/order/amounts, proofs/order/derivations, proofs/order/handovers
-part proofs/order/installments, proofs/order/refusals
+part proofs/order/installments, proofs/order/refusals, proofs/rates
 
 import ./keys
 import ./pacing { Account, Position, Progress }
@@ -205,26 +204,6 @@ pub proof fn order_changes_no_handover_refusal(
     shares_are_among(a, b)
     shares_are_among(b, a)
     handover_refusals_agree(a, b, key)
-  }
-}
-
-// README.md's recipe for refunds rests on this: a split of what's held, by what's held, is never
-// refused, and its shares are exactly the holdings.
-pub proof fn holdings_split_into_themselves(total: Int, holders: [Recipient], step: Int) {
-  require step >= 1, holders.all_distinct(who => who.key), are_holders(holders, step)
-  require total == holders.sum(who => who.weight), total <= Int.max_value()
-  claim request.is_acceptable(total, holders, step)
-  claim if splits.split(total, holders, step) returns split {
-    every at, who in holders { split.shares[at].amount == who.weight }
-  }
-
-  if splits.split(total, holders, step) returns split { shares_are_the_weights(split) }
-}
-
-// Whether each weight is whole steps, and nobody has a limit.
-pub spec fn are_holders(holders: [Recipient], step: Int) -> Bool {
-  step >= 1 and every who in holders {
-    who.weight >= 0 and who.weight % step == 0 and who.floor == 0 and who.cap is none
   }
 }
 

@@ -37,7 +37,7 @@ proof fn equal_sums_have_equal_terms(
   }
 }
 
-proof fn rates_agree(
+pub proof fn rates_agree(
   recipients: [Recipient],
   low: Division,
   high: Division,

@@ -1,8 +1,10 @@
 // Proves README.md's recipe for refunds, from outside it, so that callers have no proofs to copy. A
 // new ledger is sound and every move keeps it so, which covers any mix of moves.
 
-import ../proved as laws
-import ../splits { Payout, Split }
+import ../pinning
+import ../proved { rates_agree }
+import ../request
+import ../splits { Division, Fraction, Payout, Recipient, Split }
 import ./refunds { Ledger }
 
 // Nobody holds less than 0, and once all that was received is refunded, everyone holds 0.
@@ -112,12 +114,12 @@ pub fn refund(edit ledger: Ledger, amount: Int) -> List<Int> {
   spec owed = ledger.waiting + amount
   spec holders = ledger.holders()
   proof sum_is_whole_steps(ledger.holdings, step)
-  proof laws.holdings_split_into_themselves(ledger.holdings.sum(), holders, step)
+  proof holdings_split_into_themselves(ledger.holdings.sum(), holders, step)
 
   amounts = ledger.refund(amount)
   prove are_added(amounts, ledger.holdings, before.holdings)
 
-  // The refunds' payout has still to pay just what's held, and it never passes anyone's share.
+  // The refunds' payout has still to pay just the holdings, and it never passes anyone's share.
   spec row = ledger.refunds else never
   prove row.step == step and row.accounts.size == ledger.holdings.size
   prove row.total - row.received == before.holdings.sum() - (owed - owed % step)
@@ -129,13 +131,71 @@ pub fn refund(edit ledger: Ledger, amount: Int) -> List<Int> {
   proof rest_adds_up(row, ledger.holdings)
   prove ledger.holdings.sum() == before.holdings.sum() - (owed - owed % step)
 
-  // After a full refund less than a step is held, in whole steps, which is nothing.
+  // After a full refund the holdings are whole steps, and less than one in all, so they're 0.
   prove if ledger.refunded == ledger.payout.received { ledger.holdings.sum() < step }
   prove every holding in ledger.holdings {
     0 <= holding <= ledger.holdings.sum() and holding % step == 0
   }
 
   amounts
+}
+
+// The recipe rests on this: a split of the holdings' sum, with the holdings as its weights, is
+// never refused, and its shares are exactly the holdings.
+pub proof fn holdings_split_into_themselves(total: Int, holders: [Recipient], step: Int) {
+  require step >= 1, holders.all_distinct(who => who.key), are_holders(holders, step)
+  require total == holders.sum(who => who.weight), total <= Int.max_value()
+  claim request.is_acceptable(total, holders, step)
+  claim if splits.split(total, holders, step) returns split {
+    every at, who in holders { split.shares[at].amount == who.weight }
+  }
+
+  if splits.split(total, holders, step) returns split { shares_are_the_weights(split) }
+}
+
+// Whether each weight is whole steps, and nobody has a limit.
+pub spec fn are_holders(holders: [Recipient], step: Int) -> Bool {
+  step >= 1 and every who in holders {
+    who.weight >= 0 and who.weight % step == 0 and who.floor == 0 and who.cap is none
+  }
+}
+
+// A rate of 1 adds up to the total, and leaves nothing to round.
+proof fn shares_are_the_weights(split: Split) {
+  spec holders = splits.recipients_of(split.shares)
+
+  require are_holders(holders, split.step), split.total == holders.sum(who => who.weight)
+
+  claim every share in split.shares { share.amount == share.recipient.weight }
+
+  step = split.step
+  last = pinning.last_of(split.rounds)
+  even = Division { amount: 1, weight: 1 }
+  prove every who in holders { who.weight <= split.total }
+  prove every who in holders {
+    splits.fair_value(who, even, step) == who.weight and who.weight <= who.highest(step)
+  }
+
+  sum_same(
+    split.shares,
+    share => share.exact.scaled(),
+    share => splits.fair_value(share.recipient, last, step),
+  )
+  if last.amount <= last.weight {
+    rates_agree(holders, last, even, split.total, step)
+  } else {
+    rates_agree(holders, even, last, split.total, step)
+  }
+
+  prove every share in split.shares { share.amount == share.recipient.weight } by {
+    whole_steps_round_to_themselves(share.exact, share.recipient.weight, share.amount, step)
+  }
+}
+
+proof fn whole_steps_round_to_themselves(exact: Fraction, value: Int, amount: Int, step: Int) {
+  require exact.rounds_to(amount, step), exact.scaled() == value * exact.denominator
+  require value % step == 0
+  claim amount == value
 }
 
 proof fn rest_adds_up(row: Payout, holdings: [Int]) {
