@@ -1,18 +1,18 @@
-// Pays a split out, and takes refunds from what its recipients hold.
+// Pays a split out, and takes refunds from its recipients' holdings.
 
 import splits { Payout, Recipient, Split }
 
 pub type LedgerProblem = refund_out_of_range | leftover_not_in_hand
 
-// Each method returns how much goes to each recipient, or comes back from it.
+// A payment, a handover or a refund returns how much goes to each recipient, or comes back from it.
 pub data Ledger {
   split: Split,
   payout: Payout,
   holdings: List<Int>,  // All that each was given, less all that it has returned.
-  refunded: Int = 0,
-  waiting: Int = 0,  // The piece of what's refunded that no recipient has returned.
+  refunded: Int = 0,    // All that has gone back to the payer.
+  waiting: Int = 0,     // The piece of that which no recipient has returned.
   is_handed_over: Bool = false,
-  refunds: Payout? = none,  // Refunds in a row share this.
+  refunds: Payout? = none,  // The payout of the holdings, which refunds in a row share.
 }
 
 pub fn Ledger.new(split: Split) -> Ledger {
@@ -28,8 +28,7 @@ pub fn Ledger.pay(edit self, payment: Int) -> List<Int> {
 pub fn Ledger.hand_leftover_to(edit self, key: Str) -> List<Int> {
   handover = @split.hand_leftover_to(key)
   if @split.leftover > 0 {
-    is_in_hand = @payout.received == @split.total and @refundable() > 0 and not @is_handed_over
-    if not is_in_hand { fail LedgerProblem.leftover_not_in_hand }
+    if not @has_leftover_in_hand() { fail LedgerProblem.leftover_not_in_hand }
     @is_handed_over = true
   }
 
@@ -38,28 +37,48 @@ pub fn Ledger.hand_leftover_to(edit self, key: Str) -> List<Int> {
   amounts
 }
 
-pub fn Ledger.refund(edit self, refund: Int) -> List<Int> {
-  if refund < 0 or refund > @refundable() { fail LedgerProblem.refund_out_of_range }
+pub fn Ledger.refund(edit self, amount: Int) -> List<Int> {
+  if amount < 0 or amount > @balance() { fail LedgerProblem.refund_out_of_range }
 
+  // Once a leftover is among the holdings, they aren't all whole steps of the split.
   step = if @is_handed_over { 1 } else { @split.step }
-  var refunds = @refunds.take() else splits.split(@holdings.sum(), @holders(), step).payout()
-  owed = @waiting + refund
+  owed = @waiting + amount
   @waiting = owed % step
-  amounts = refunds.pay(owed - @waiting).amounts()
-  @holdings = List.filled_by(amounts.size, at => @holdings[at] - amounts[at])
-  @refunded += refund
-  @refunds = refunds
-  amounts
+  @refunded += amount
+  @take_back(owed - @waiting, step)
 }
 
-fn Ledger.refundable(self) -> Int { @payout.received - @refunded }
+// What the payer has paid, and hasn't had back.
+fn Ledger.balance(self) -> Int { @payout.received - @refunded }
+
+// If it isn't in hand, whoever took the leftover would hold money that isn't there.
+fn Ledger.has_leftover_in_hand(self) -> Bool {
+  // It's the last piece of the total to come in.
+  if @payout.received != @split.total { return false }
+
+  // A full refund gave it back to the payer.
+  if @balance() <= 0 { return false }
+
+  // Whoever took it the first time has it.
+  not @is_handed_over
+}
 
 fn Ledger.give(edit self, amounts: [Int]) {
   @holdings = List.filled_by(amounts.size, at => @holdings[at] + amounts[at])
-  @refunds = none
+  @refunds = none  // That was a payout of the old holdings.
 }
 
-// With no floors or caps, a split of what's held gives each of these exactly what it holds.
+// Takes whole steps from the recipients, as the next installment of a split of their holdings.
+fn Ledger.take_back(edit self, amount: Int, step: Int) -> List<Int> {
+  var row = @refunds.take() else splits.split(@holdings.sum(), @holders(), step).payout()
+  amounts = row.pay(amount).amounts()
+  @holdings = List.filled_by(amounts.size, at => @holdings[at] - amounts[at])
+  @refunds = row
+  amounts
+}
+
+// With no floors or caps, a split of the holdings' sum gives each of these exactly its holding.
+// It's public only so that the recipe's proof can call it, and your copy can keep it private.
 pub fn Ledger.holders(self) -> List<Recipient> {
   List.filled_by(@holdings.size, at => Recipient {
     key: @split.shares[at].recipient.key,
