@@ -1,12 +1,23 @@
 #!/bin/sh
-# Checks that README.md's recipe for refunds is the one that's tested, and prints what it's said to.
+# Checks that each example in README.md prints the text that's shown after it, and that its recipe
+# for refunds is the one that's proved and tested.
 set -eu
 
+# Prints the README's Nth block in this language, with the package imported as it is from here.
 block() {
-  sed -n '/^## Refunds$/,/^## /p' README.md | sed -n "/^\`\`\`$1\$/,/^\`\`\`\$/p" | sed '1d;$d'
+  awk -v fence="\`\`\`$1" -v wanted="$2" '
+    /^```/ { inside = $0 == fence && ++seen == wanted; next }
+    inside { sub("^import local/splits", "import splits"); print }
+  ' README.md
 }
 
 mkdir -p tmp
-block stet | sed 's|^import local/splits|import splits|' | diff - demo/refunds.stet
-stet run demo/refunds.stet > tmp/refunds.txt
-block text | diff - tmp/refunds.txt
+examples=$(grep -c '^```stet$' README.md)
+for number in $(seq "$examples"); do
+  block stet "$number" > tmp/example.stet
+  stet run tmp/example.stet > tmp/example.txt
+  block text "$number" | diff - tmp/example.txt
+done
+
+# The recipe is the last example.
+block stet "$examples" | diff - demo/refunds.stet
