@@ -1,11 +1,26 @@
 # splits
-Splits a whole amount, such as cents, pixels or workers, among weighted recipients without losing a
-unit. Each recipient may have a floor and a cap, and shares may come in steps. You get the shares
-and how each was reached, or the reason that the limits can't be met. A split can also be paid out
-in installments, and refunded.
+This package divides a whole amount, such as cents, pixels or workers, among weighted recipients
+without losing a unit to rounding. Each recipient may have a floor and a cap, and shares may come in
+steps. You get the shares and how each was reached, or the reason that the limits can't be met. You can
+also give someone the piece that's too small for a step, pay a split out in installments, and refund it.
 
-Add it to your project with `stet add PATH_TO_THIS_FOLDER local/splits`. That checks the proof that
-it can't panic, which may take a minute the first time.
+## Making a split
+Add the package to your project with `stet add PATH_TO_THIS_FOLDER local/splits`. That checks the proof
+that it can't panic, which may take a minute the first time. Then give `split` a total and the recipients.
+
+```stet
+import local/splits { Recipient }
+
+fn main() {
+  friends = [Recipient { key: "ann", weight: 1 }, Recipient { key: "bo", weight: 2 }]
+  Console.print("{splits.split(100, friends).amounts()}")
+}
+```
+```text
+[33, 67]
+```
+A `floor` is the least that a recipient may get, and a `cap` is the most. If you pass a `step`, every
+share is a multiple of it. `explain()` tells how each share was reached.
 
 ```stet
 import local/splits { Recipient }
@@ -17,37 +32,10 @@ fn main() {
     Recipient { key: "cy", weight: 2 },
     Recipient { key: "di", weight: 1, floor: 149 },
   ])
-
-  Console.print("{pay.amounts()}")
   Console.print(pay.explain())
-
-  // With a step, a piece of the total may be left over, and you can name who takes it.
-  coins = splits.split(
-    103,
-    [Recipient { key: "a", weight: 1 }, Recipient { key: "b", weight: 1 }],
-    step: 5,
-  )
-  Console.print("{coins.amounts()}, and {coins.leftover} over")
-  handover = coins.hand_leftover_to("b")
-  Console.print("{handover.amounts}")
-  Console.print(handover.sentence)
-
-  // If equal remainders can't all win a step, the keys decide, and those shares say so.
-  bill = splits.split(100, [
-    Recipient { key: "cy", weight: 1 },
-    Recipient { key: "ann", weight: 1 },
-    Recipient { key: "bo", weight: 1 },
-  ])
-  Console.print("{bill.shares.map(share => share.is_tied())}")
-  for sentence in bill.derivations() { Console.print(sentence) }
-
-  _ = splits.split(5, [Recipient { key: "a", weight: 1, floor: 6 }]) catch problem {
-    Console.print("{problem}")
-  }
 }
 ```
 ```text
-[300, 331, 220, 149]
 Splitting 1000.
 Round 1 divides 1000 by a total weight of 11.
 Round 2 divides 700 by a total weight of 6.
@@ -56,38 +44,30 @@ ann gets 300: round 1 offers 1000 × 5/11 = 454 6/11, so it's pinned at its cap 
 bo gets 331: round 3 offers 551 × 3/5 = 330 3/5, and its remainder of 3/5 wins a leftover step.
 cy gets 220: round 3 offers 551 × 2/5 = 220 2/5, and its remainder of 2/5 wins no leftover step.
 di gets 149: round 2 offers 700 × 1/6 = 116 2/3, so it's pinned at its floor of 149.
-[50, 50], and 3 over
-[50, 53]
-b gets 53: its share of 50, and the leftover of 3.
-[true, true, true]
-cy gets 33: round 1 offers 100 × 1/3 = 33 1/3, and its remainder of 1/3 wins no leftover step, in a tie that goes to the earlier key.
-ann gets 34: round 1 offers 100 × 1/3 = 33 1/3, and its remainder of 1/3 wins a leftover step, in a tie that goes to the earlier key.
-bo gets 33: round 1 offers 100 × 1/3 = 33 1/3, and its remainder of 1/3 wins no leftover step, in a tie that goes to the earlier key.
-the floors need 6, but the total is only 5
 ```
-demo/main.stet has more, and `stet run demo/main.stet` builds and runs it.
+The total, weights and limits may be any Ints from 0 up, the step has to be at least 1, and the keys have
+to differ. If they aren't so, or the limits can't be met, `split` fails with a `Problem` such as `the
+floors need 6, but the total is only 5`. `stet run demo/main.stet` shows a tie, a step and a refusal.
 
-## How it splits
-1. Each floor is raised, and each cap lowered, to a multiple of the step. A recipient whose weight is
-   0 gets just its floor.
-2. The rest is divided by weight, in exact fractions. Those below their floors, or else those above
-   their caps, are pinned there, whichever side is out by more. What's left is divided again among
-   the others, until nobody breaks a limit. That gives each recipient's *exact value*.
-3. Exact values are rounded down to whole steps, and the steps that are left go to the largest
-   remainders. A tie goes to the key that's first in byte order, so "10" comes before "9".
+### How it splits
+1. Each floor is raised, and each cap is lowered, to a multiple of the step, which is the same for
+   everyone. A recipient whose weight is 0 gets just its floor.
+2. The rest is divided by weight, in exact fractions. Those below their floors, or else those above their
+   caps, are pinned there, whichever side is out by more, or the floors if they're level. What's left is
+   divided again among the others, until nobody breaks a limit. That gives each its *exact value*.
+3. Exact values are rounded down to whole steps. The whole steps that remain are the *leftover steps*,
+   and go to the largest remainders. A remainder is all that's over a whole step, and not just the
+   fraction. A tie goes to the key that's first in byte order, so "10" comes before "9".
+
+The split's *leftover* is a different thing from its leftover steps. It's the piece of the total that's
+smaller than a step, and it's in no share.
 
 A share is *tied* when its remainder is exactly that of a share that won a leftover step, and also of
-one that didn't. So equal remainders that all win, or all lose, aren't tied. A remainder is all that's
-over a whole step, and not just the fraction.
+one that didn't. So equal remainders that all win, or all lose, aren't tied.
 
 **Exact values come from the limits as step 1 moved them,** so a share may be more than a step from
 what the limits as given would offer. For 100 in steps of 10, weights of 11, 11, 69 and 9, and floors
 of 11 on the first two, the shares are 20, 20, 50 and 10. The limits as given would offer the third 69.
-
-The total, weights and limits may be any Ints from 0 up, and keys have to differ. Time depends on
-the keys and the limits. On one 4-core machine, built by `stet build`, `split` took 1 to 4 s for
-a million recipients with keys of 25 bytes. Splitting and explaining for a million tied recipients with
-short keys took about 1 s. The large scripts in test/ print those times, and peaked at about 750 MB.
 
 A key may be any text. Where it's printed, a control character, a line separator or a mark that
 changes the text's direction is written as its code, such as `\u{a}`, so a key can't add or hide a
@@ -103,29 +83,103 @@ the printed text.
 | `split(total, recipients, step = 1)` | Returns a `Split`, or fails with a `Problem`, which you can match or print |
 | `Recipient` | `key`, `weight`, and optionally `floor` and `cap` |
 | `Split` | `shares` and `amounts()`, in the order that you gave, `leftover` and `rounds`. `share_of(key)` looks through them all, so loop over `shares` to visit every one. `derivations()` has a sentence for each share, and `explain()` the whole story |
-| `Share` | `recipient`, `amount`, `exact`, `has_extra_step()`, `is_tied()`, and a `basis` of `:by_weight`, `:at_floor(pin)`, `:at_cap(pin)` or `:no_weight`. `is_tied()` just reads the field `tied`, and doesn't look through the other shares |
+| `Share` | `recipient`, `amount`, `exact`, `is_tied()`, and a `basis` of `:by_weight`, `:at_floor(pin)`, `:at_cap(pin)` or `:no_weight`. `has_extra_step()` says whether it won a leftover step. `is_tied()` just reads the field `tied`, and doesn't look through the other shares |
 | `Pin` | The `round` that pinned a share, as an index into `rounds`, and what it `offered` |
 | `Division` | A round's `amount`, and the `weight` of those it's divided among |
 | `Fraction` | `whole + numerator / denominator`, which is put in lowest terms only when it's printed. `==` compares the parts, so 1/2 isn't 2/4 |
 
-## Handing over the leftover
-`split.hand_leftover_to(key)` gives that recipient the leftover on top of its share, so its amount
-needn't be whole steps. Everyone else gets just their share. The recipient may have no weight, so an
-account can be there only to collect the leftover. The split doesn't change: you can ask again with
-another key, and its installments still end with the leftover held.
+## What's proved, and what's only tested
+This section is about making a split. Handovers, installments and refunds have their own lists below.
 
-**A cap still holds,** as you gave it, and not lowered to a whole step. With a share of 50 and a
+**These are proved,** for every input to `split`:
+- There's one share for each recipient. The shares and the leftover add up to the total, and the
+  leftover is smaller than a step.
+- Every share is a multiple of the step, within its floor and cap, and less than one step from its exact
+  value.
+- Every exact value is the recipient's weight times one common rate, unless that would break its floor
+  or cap, moved inward to a whole step. Then it's that limit, and its `basis` says so. The exact values
+  add up to the total, or to the total less the leftover if the limits have no room for that.
+- Nobody who's rounded down has a larger remainder than someone who's rounded up, or the same
+  remainder and an earlier key.
+- `is_tied()` is true exactly when a share is tied, and never if it's pinned, or has no weight or no
+  remainder. All tied shares have the same remainder, and those that won have the earlier keys.
+- `rounds` and each `Pin` are a true record of step 2 above. A pin has its round and that round's offer,
+  and every round but the last pins someone.
+- `amounts()` has each share's amount, in the order that you gave. `share_of` finds the share with
+  that key, and is none only if there isn't one. `has_extra_step()` says whether a share is above its
+  exact value.
+- `derivations()` has a sentence for each share, in order, that begins with its key and amount. If the
+  share was set by weight and has a remainder, the sentence gives that remainder and whether it won a
+  step. It ends with the words about a tie exactly when the share is tied.
+- A request with distinct keys, no negative number and a step of at least 1 is refused only if no
+  shares in whole steps could meet its limits. Here, someone with no weight may have only their floor,
+  raised to a whole step.
+- A `Problem` is always true of the request. Of several, it's the first in the order that NOTES.md gives.
+- Reordering the recipients changes nobody's amount, exact value, basis or sentence, or whether
+  they're tied. Nor does it change the rounds, the leftover, whether the request is refused, or the
+  `Problem`.
+- Different keys never print as the same text, and one with no unsafe character and no `\u{` prints as
+  it is.
+
+It's also proved that every call of the package ends, and doesn't panic or overflow, given enough memory.
+That includes handing over, paying, explaining, and printing a fraction or any problem. Note two limits:
+- A `Fraction`, a `Division` or an `Installment` that you build yourself is checked at run time, and
+  panics if its numbers are out of range, as with a denominator of 0.
+- Your own code can call the package and still prove `claim never panics` and use `must terminate`, as
+  slow/caller.sh does. It can't use `must not panic`, which rejects some checks that the package still
+  makes at run time, though they're proved never to fail.
+
+**These are only tested:**
+- A fraction prints as the right number, and the rest of a sentence has the right words. The tests work
+  out every line of `explain()` afresh, for numbers of every size. A problem's message is tested to give
+  that problem's numbers, and its words have only examples.
+- Every sentence and refusal prints its key as described above, with the right codes.
+- Reordering the recipients changes only the order of `explain()`'s lines.
+- There are under 100 rounds, on four samples of a million recipients, one of which is made to need many.
+
+The tests also compare splits, handovers and installments with slow models.
+
+## Handing over the leftover
+`hand_leftover_to(key)` gives that recipient the leftover on top of its share, so its amount needn't be
+whole steps. Everyone else gets just their share. The `Handover` that it returns has everyone's `amounts`,
+in the order that you gave, and one `sentence` about the named recipient.
+
+```stet
+import local/splits { Recipient }
+
+fn main() {
+  pair = [Recipient { key: "a", weight: 1 }, Recipient { key: "b", weight: 1 }]
+  coins = splits.split(103, pair, step: 5)
+  handover = coins.hand_leftover_to("b")
+  Console.print("{coins.amounts()} and {coins.leftover} over becomes {handover.amounts}.")
+  Console.print(handover.sentence)
+}
+```
+```text
+[50, 50] and 3 over becomes [50, 53].
+b gets 53: its share of 50, and the leftover of 3.
+```
+The recipient may have no weight, so an account can be there only to collect the leftover. The split
+doesn't change, so you can ask again with another key, and its installments still end with the leftover
+held.
+
+**A cap still applies,** as you gave it, and not lowered to a whole step. With a share of 50 and a
 leftover of 3, a cap of 53 has room, but a cap of 52 is refused: `"b" would get 53 with the leftover,
 but has a cap of 52`. A recipient with no cap can always take it. A key that names no recipient is
-refused too, even if the leftover is 0.
+refused too, even if the leftover is 0. The `HandoverProblem` is `:above_cap(key, amount, cap)` or
+`:unknown_key(key)`, which you can match or print.
 
-For a million recipients, a handover took about 40 ms.
+**These are proved,** for every split and every key:
+- When it's handed over, there's one amount for each recipient, in order. The named recipient gets its
+  share and the leftover, and everyone else just their share.
+- Those amounts add up to the total exactly, and each is within its recipient's floor and cap.
+- It's refused exactly when no recipient has the key, or the share and the leftover together are more
+  than that recipient's cap. The `HandoverProblem` has the right case, key and numbers.
+- Reordering the recipients changes nobody's amount, nor the sentence, whether it's refused, or the
+  `HandoverProblem`.
 
-| Name | What it is |
-|-|-|
-| `split.hand_leftover_to(key)` | Returns a `Handover`, or fails with a `HandoverProblem` |
-| `Handover` | Everyone's `amounts`, in the order that you gave, and one `sentence` about the named recipient |
-| `HandoverProblem` | `:unknown_key(key)` or `:above_cap(key, amount, cap)`, which you can match or print |
+It's **only tested** that the sentence and a problem's message put their keys and numbers into the right
+words.
 
 ## Installments
 When the money arrives in parts, splitting each part drifts, and splitting the running total can take
@@ -163,9 +217,9 @@ the payment is 4, but only 3 is still to come
 2. A recipient's *due* is paid × its share ÷ the sum of the shares. So weights, floors and caps act
    only through the shares. Each running total is raised to its due, rounded down to a whole step, and
    one that's already higher stays.
-3. The paid steps that remain go one each to those still below their due, first to whoever's next step
-   falls due soonest. That step is *due at* (running total + step) × the sum of the shares ÷ its
-   share. A tie goes to the earlier key.
+3. The paid steps that remain are the *spare steps*. They go one each to those still below their due,
+   first to whoever's next step falls due soonest. That step is *due at* (running total + step) × the
+   sum of the shares ÷ its share. A tie goes to the earlier key.
 
 A recipient that was still below its due is *tied* when its next step is due at exactly the same point
 as one that this payment paid early, and one that it left waiting.
@@ -173,9 +227,6 @@ as one that this payment paid early, and one that it left waiting.
 **To resume later,** store the split's request and each payment, and make them again in order. Their
 sum isn't enough: with shares of 2, 2, 1 and 1, payments of 3 and 1 leave 2, 1, 1 and 0, but one
 payment of 4 leaves 2, 2, 0 and 0.
-
-A payment's time doesn't grow with its amount, or with how many came before. For a million recipients
-it took 0.3 to 0.7 s on the machine above, which is less than their split did.
 
 | Name | What it is |
 |-|-|
@@ -185,21 +236,37 @@ it took 0.3 to 0.7 s on the machine above, which is less than their split did.
 | `Installment` | `key`, `share`, the `amount` that it gets now, `running_total`, `due`, `is_tied()`, and a `standing` of `:no_share`, `:at_due`, `:already_ahead`, `:paid_early(due_at)` or `:waiting(due_at)` |
 | `PaymentProblem` | `:negative_payment(payment)` or `:payment_too_large(payment, to_come)`, which you can match or print |
 
-## Refunds
-This recipe is for any mix of payments and refunds. Keep track of what each recipient *holds*: all that
-it was given, with any leftover, less all that it has returned.
+**These are proved,** for every split and every run of payments:
+- After each payment, the running totals and what's held add up to the payments. Each installment and
+  running total is a whole number of the split's own steps, and each running total is less than one
+  such step from its due.
+- No payment takes anything back, or takes anyone past their share. Once the total is in, everyone has
+  exactly their share.
+- There's one installment for each recipient, in order. Its amount, running total, due and standing
+  follow the three rules above, and `is_tied()` is true exactly when it's tied.
+- A payment is refused exactly when it's negative or more than is still to come. The `PaymentProblem`
+  has the right case and numbers, and the payout is left as it was.
+- Reordering the recipients changes nobody's installment, tie or sentence.
 
-1. Refunds are paid out as installments of a split of what's held, with the holdings as its weights.
+The words and numbers in an installment's sentence are **only tested,** and a `PaymentProblem`'s message
+has only examples.
+
+## Refunds
+This recipe is for any mix of payments and refunds. It keeps track of each recipient's *holding*, which is
+all that it was given, with any leftover, less all that it has returned. A payment's `held` is a different
+thing, since no recipient has been given that.
+
+1. Refunds are paid out as installments of a split of the holdings' sum, with the holdings as its weights.
    Floors and caps play no part.
 2. Refunds in a row share one payout. After a payment or a handover, the next refund starts afresh from
-   what's held then.
-3. They come in the split's steps, or in steps of 1 once a leftover above 0 has been handed over. A
-   piece smaller than a step waits and joins the next refund, even if a payment comes between.
+   the holdings as they are then.
+3. They come in the split's steps, or in steps of 1 once a leftover above 0 has been handed over. A piece
+   smaller than a step stays in the ledger's `waiting` and joins the next refund, even if a payment comes
+   between. That has nothing to do with an installment's standing of `:waiting`.
 4. All that was received can be refunded, including a piece that no recipient has been given. That piece
-   stays in `waiting`, since a later payment would still give it to someone.
+   stays in `waiting` too, since a later payment would still give it to someone.
 
-Nobody returns more than they hold, and once all that was received is refunded, everyone holds 0.
-`Ledger` isn't part of the package, so copy it. It's also in demo/refunds.stet.
+`Ledger` isn't part of the package, so copy it from here or from demo/refunds.stet.
 
 ```stet
 // Pays a split out, and takes refunds from its recipients' holdings.
@@ -323,102 +390,41 @@ Refunding 53 takes [25, 26, 2], which leaves [0, 0, 0].
 **A refund doesn't reopen the payout,** so what's still to come stays the same. If 1 of 3 is paid and
 then refunded, the payout takes only 2 more, and shares them out as if there had been no refund.
 
-`Ledger` hands a leftover over just once, after the whole total is in, and not if all of it has been
-refunded. Otherwise someone would hold money that isn't there. To resume a `Ledger` later, make its
-payments, handovers and refunds again in order. A refund that starts afresh makes a new split, and took
-about 2 s for a million recipients.
+`Ledger` refuses to hand over a leftover above 0 before the whole total is in, after a full refund, or a
+second time. To resume a `Ledger` later, make its payments, handovers and refunds again in order.
 
-## What's proved
-For every input to `split`:
-- There's one share for each recipient. The shares and the leftover add up to the total, and the
-  leftover is smaller than a step.
-- Every share is a multiple of the step, and within its floor and cap.
-- Every exact value is the recipient's weight times one common rate, unless that would break its floor
-  or cap, moved inward to a whole step. Then it's that limit, and its `basis` says so.
-- The exact values add up to the total, or to the total less the leftover if the limits have no room
-  for that.
-- Every share is less than one step from its exact value.
-- Nobody who's rounded down has a larger remainder than someone who's rounded up, or the same
-  remainder and an earlier key.
-- `is_tied()` is true exactly when a share is tied, and never if it's pinned, or has no weight or no
-  remainder. All tied shares have the same remainder, and those that won have the earlier keys.
-- `rounds` and each `Pin` are a true record. A round divides what's left among those who aren't pinned
-  yet. It then pins those below their floors or those above their caps, whichever side is out by more,
-  or the floors if they're level. A pin has its round and that round's offer. Every round but the last
-  pins someone.
-- `amounts()` has each share's amount, in the order that you gave. `share_of` finds the share with
-  that key, and is none only if there isn't one. `has_extra_step()` says whether a share is above its
-  exact value.
-- `derivations()` has a sentence for each share, in order, that begins with its key and amount. If the
-  share was set by weight and has a remainder, the sentence gives that remainder and whether it won a
-  step. It ends with the words about a tie exactly when the share is tied.
-- A request with distinct keys, no negative number and a step of at least 1 is refused only if no
-  shares in whole steps could meet its limits. Here, someone with no weight may have only their floor,
-  raised to a whole step.
-- A `Problem` is always true of the request. Of several, it's the first in the order that NOTES.md gives.
-- Reordering the recipients changes nobody's amount, exact value, basis or sentence, or whether
-  they're tied. Nor does it change the rounds, the leftover, whether the request is refused, or the
-  `Problem`.
-
-For every split, and every key that's named to take its leftover:
-- When it's handed over, there's one amount for each recipient, in order. The named recipient gets its
-  share and the leftover, and everyone else just their share.
-- Those amounts add up to the total exactly, and each is within its recipient's floor and cap.
-- It's refused exactly when no recipient has the key, or the share and the leftover together are more
-  than that recipient's cap. The `HandoverProblem` has the right case, key and numbers.
-- Reordering the recipients changes nobody's amount, nor the sentence, whether it's refused, or the
-  `HandoverProblem`.
-
-For every split that's paid out, and every run of payments:
-- After each payment, the running totals and what's held add up to the payments. Each installment and
-  running total is a whole number of the split's own steps, and each running total is less than one
-  such step from its due.
-- No payment takes anything back, or takes anyone past their share. Once the total is in, everyone has
-  exactly their share.
-- There's one installment for each recipient, in order. Its amount, running total, due and standing
-  follow the three rules under Installments, and `is_tied()` is true exactly when it's tied.
-- A payment is refused exactly when it's negative or more than is still to come. The `PaymentProblem`
-  has the right case and numbers, and the payout is left as it was.
-- Reordering the recipients changes nobody's installment, tie or sentence.
-
-For the `Ledger` under Refunds, through any mix of payments, handovers and refunds (demo/refunds_proof.stet):
+**These are proved,** through any mix of payments, handovers and refunds:
 - Nobody returns more than they hold, and once all that was received is refunded, everyone holds 0.
 - A refund is refused exactly when it's negative, or more than was received and not yet refunded. A call
   that's refused changes nothing, and a refund never changes the payout.
 
-Different keys never print as the same text, and one with no unsafe character and no `\u{` prints as it
-is. That every sentence and refusal prints its key in that way is only tested.
+It's **only tested** who returns how much of a refund, that only a piece smaller than a step waits, which
+handovers `Ledger` refuses, and that it doesn't panic.
 
-Every call of the package ends, and doesn't panic or overflow, given enough memory. That includes `pay`,
-`hand_leftover_to`, `explain()`, `derivations()`, and printing a `Fraction`, a `Problem`, a
-`PaymentProblem` or a `HandoverProblem`.
+## Time and memory
+A split's time depends on the keys and the limits. A payment's time doesn't grow with its amount, or with
+how many came before. These times are for a million recipients on one 4-core machine, built by
+`stet build`. The scripts test/large_*.stet print them, and each needs up to about 750 MB. No test limits
+time or memory.
 
-## Where the proofs stop
-- The proofs are about the values, and the parts of a sentence that are named above. That a fraction
-  is *printed* as the right number is only tested.
-- A `Fraction`, a `Division` or an `Installment` that you build yourself is checked at run time, and
-  panics if its numbers are out of range, as with a denominator of 0.
-- Your own code can call the package and still prove `claim never panics` and use `must terminate`, as
-  slow/caller.sh does. It can't use `must not panic`, which rejects some checks that the package still
-  makes at run time, though they're proved never to fail.
+| Call | Time |
+|-|-|
+| A split, with keys of 25 bytes | 1 to 4 s |
+| A split and its explanation, with short keys and everyone tied | about 1 s |
+| A handover | about 40 ms |
+| A payment | 0.3 to 0.7 s, which is less than its split |
+| A refund that starts afresh, and so makes a new split | about 2 s |
 
-## What's only tested
-- The rest of the wording, and the printing of fractions. tests/wording.tests works out every line of
-  `explain()` afresh, for numbers of every size. A problem's message is tested to give that
-  problem's numbers (tests/refusals.tests), and its words have only examples.
-- The words and numbers in an installment's sentence, which tests/payout_model.tests works out afresh.
-  A `PaymentProblem`'s message has only examples.
-- How a handover's sentence and a `HandoverProblem`'s message put their keys and numbers into words,
-  which tests/handover_model.tests works out afresh.
-- Who returns how much of a refund, that only a piece smaller than a step waits, which handovers
-  `Ledger` refuses, and that it doesn't panic. demo/refunds.tests keeps its own books through drawn runs,
-  and test/readme.sh checks that the example under Refunds is the code that's proved and tested.
-- That a key's unsafe characters are printed as the right codes, wherever it's printed (tests/keys.tests).
-- That reordering changes only the order of `explain()`'s lines (tests/order.tests).
-- That there are under 100 rounds, on four samples of a million recipients, one of which is made to
-  need many (test/large_*.stet). Those also split and explain for a million who are all tied,
-  pay each of those splits out, hand a leftover to the last of a million, and refund a million. No
-  test limits time or memory.
+## Working on the package
+NOTES.md has the rules that must always hold. A module x.stet has its code and claims, x_rules.stet has
+the terms of its public claims, and proofs/ has the lemmas. proved.stet has the laws that take several
+calls, such as those about order, and demo/refunds_proof.stet proves the recipe.
 
-Amounts, exact values, ties and refusals are also compared with a slow model, in tests/model.tests,
-and installments with another, in tests/payout_model.tests.
+- tests/ has the tests that call the package as a user would, and the slow models. `stet test` runs them,
+  along with each x.tests, which stands beside the module that it tests.
+- test/ has scripts, which `stet test --scripts` adds. They check a million recipients, which calls are
+  public, and the examples on this page.
+- slow/ has scripts that nothing runs for you, so run both from the project's top after you change the
+  package's code, claims or proofs. slow/slips.sh checks that two planted mistakes still fail a proof.
+  slow/caller.sh checks that a caller's own proofs still pass, and it alone guards the workarounds that
+  are marked in `installments_for`, `with_codes` and `amount_to_divide`.

@@ -48,7 +48,8 @@ pub fn installments_for(accounts: [Account], progress: Progress) -> List<Install
   cut = find_cut(positions, progress)
   installments = positions.map(position => position.installment(progress, cut))
 
-  // Without this step, a caller's `claim never panics` isn't proved, though the package's own is.
+  // Without this step, a caller's `claim never panics` isn't proved, though the package's own is
+  // (slow/caller.sh).
   proof sums_match(
     installments,
     positions,

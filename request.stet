@@ -112,7 +112,8 @@ pub fn amount_to_divide(total: Int, recipients: [Recipient], step: Int) -> Int f
   claim if fails Problem(problem) { problem.is_true_of(total, recipients, step) }
   claim if fails Problem(problem) { problem.comes_first(total, recipients, step) }
 
-  // With `sum`, a caller's `claim never panics` can't be proved, for want of these bounds.
+  // With `sum`, a caller's `claim never panics` can't be proved, for want of these bounds
+  // (slow/caller.sh).
   var needed = i128(0), space = i128(0)
   for at, who in recipients {
     invariant needed == need(recipients[..at], step) and space == room(recipients[..at], step)
