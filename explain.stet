@@ -68,7 +68,6 @@ fn Split.reason_for(self, share: Share) -> Text {
   // So no reason can pass for the words about a tie.
   claim not result.ends_with("y")
 
-  proof pins_name_rounds(self)
   proof pinned_caps_exist(self, share)
   who = share.recipient
   match share.basis {

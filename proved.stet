@@ -112,7 +112,6 @@ pub proof fn order_changes_no_refusal(
     a == b
   }
 
-  permutation_distinct(recipients, reordered, who => who.key)
   if splits.split(total, recipients, step) fails Problem(a)
       and splits.split(total, reordered, step) fails Problem(b) {
     still_comes_first(b, total, reordered, recipients, step)
